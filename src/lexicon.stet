@@ -1,0 +1,37 @@
+// The built-in list of words.
+
+pub const max_letters = 5
+
+// A spelling that a channel can have. It may be only the beginning of a listed word.
+pub type Word = Text where 1 <= it.size <= max_letters and it.bytes.all(c => 'a' <= c <= 'z')
+
+const source: [u8] = embed "words.txt"
+
+// In alphabetical order.
+pub const listed: List<Word> = parse(source)
+
+fn parse(text: [u8]) -> List<Word> {
+  text.words().map(word => Word.of(word.utf8_lossy()) else panic("words.txt has a bad word"))
+}
+
+// Returns the word that's spelled this way, if it's listed.
+pub fn find(spelling: Str) -> Word? {
+  claim (result is not none) == listed.any(word => word == spelling)
+  claim if result is some(word) { word == spelling and listed.has(word) }
+
+  listed.first_where(word => word == spelling)
+}
+
+pub fn starting_with(beginning: Str) -> List<Word> {
+  listed.filter(word => word.starts_with(beginning))
+}
+
+// Returns the shortest word for each way in which this beginning can go on, or end.
+pub fn one_for_each_branch(beginning: Str) -> List<Word> {
+  var examples = List<Word>()
+  for _, branch in starting_with(beginning).group_by(word => word.get(beginning.size)) {
+    examples.push(branch.min_by(word => word.size) else panic("a group is never empty"))
+  }
+
+  examples
+}

@@ -1,0 +1,16 @@
+test "the list is in alphabetical order, with no repeats" {
+  expect listed.size > 3000
+  for at in 1..listed.size { expect listed[at - 1] < listed[at] }
+  expect listed.all(word => word.size >= 3)
+}
+
+test "only whole listed words are found" {
+  expect find("cat") == "cat"
+  expect find(each("", "ca", "cats", "Cat", "planet", "café")) is none
+}
+
+expect starting_with("rive") == ["river", "rivet"]
+expect starting_with("zz").is_empty()
+expect one_for_each_branch("st") == ["stab", "stem", "stir", "stop", "strap", "stub", "sty"]
+expect one_for_each_branch("star") == ["star", "stare", "stark", "start"]
+expect one_for_each_branch("").size == 26
