@@ -1,0 +1,86 @@
+// How the river divides among a set of words.
+import ./lexicon { Word, max_letters }
+
+// Every fork divides equally, so a share is always one part in a whole number of parts.
+pub data Share { denominator: Int } where denominator >= 1
+
+pub Share is Shown {
+  fn text(self) -> Text {
+    if @denominator == 1 { "all" } else { "1/{@denominator}" }
+  }
+}
+
+// A fork has a way for each letter, and one for a word that has ended.
+const way_count = 27
+
+// Returns the way that a word goes after `depth` letters: 1 to 26 for a letter, or 0 if it ends.
+pub fn way_at(word: Word, depth: Int) -> Int {
+  claim 0 <= result < way_count
+
+  if word.get(depth) is some(letter) { Int(letter - 'a') + 1 } else { 0 }
+}
+
+// The words that go this way at a fork.
+spec fn branch(words: [Word], depth: Int, way: Int) -> [Word] {
+  require 0 <= depth < max_letters
+
+  words.filter(word => way_at(word, depth) == way)
+}
+
+spec fn is_taken(words: [Word], depth: Int, way: Int) -> Bool {
+  require 0 <= depth < max_letters
+
+  any word in words { way_at(word, depth) == way }
+}
+
+spec fn branch_count(words: [Word], depth: Int) -> Int {
+  require 0 <= depth < max_letters
+
+  range_list(0, way_count).count(way => is_taken(words, depth, way))
+}
+
+// The rule of the river. `words` have run together for `depth` letters, and `word` gets one part in
+// this many of their water: an equal part at this fork, and again at each fork below it.
+spec fn parts(words: [Word], word: Word, depth: Int) -> Int {
+  require 0 <= depth <= max_letters
+  decreases max_letters - depth
+
+  if depth == max_letters { return 1 }
+  onward = branch(words, depth, way_at(word, depth))
+  branch_count(words, depth) * parts(onward, word, depth + 1)
+}
+
+// Whether this is what `word` receives when `words` are dug.
+pub spec fn receives(words: [Word], word: Word, share: Share) -> Bool {
+  share.denominator == parts(words, word, 0)
+}
+
+fn count_branches(words: [Word], depth: Int) -> Int {
+  require 0 <= depth < max_letters
+  claim result == branch_count(words, depth)
+
+  var count = 0
+  for way in 0..way_count {
+    if words.any(word => way_at(word, depth) == way) { count += 1 }
+  }
+
+  count
+}
+
+fn count_parts(words: [Word], word: Word, depth: Int) -> Int {
+  require 0 <= depth <= max_letters
+  claim result == parts(words, word, depth)
+
+  if depth == max_letters { return 1 }
+  way = way_at(word, depth)
+  onward = words.filter(other => way_at(other, depth) == way)
+  count_branches(words, depth) * count_parts(onward, word, depth + 1)
+}
+
+// Returns each word's share of the river.
+pub fn divide(words: [Word]) -> List<Share> {
+  claim result.size == words.size
+  claim every at, word in words { receives(words, word, result[at]) }
+
+  words.map(word => Share { denominator: count_parts(words, word, 0) })
+}
