@@ -1,6 +1,8 @@
 // How the river divides among a set of words.
 import ./lexicon { Word, max_letters }
 
+part proofs/flow
+
 // Every fork divides equally, so a share is always one part in a whole number of parts.
 pub data Share { denominator: Int } where denominator >= 1
 
@@ -83,4 +85,41 @@ pub fn divide(words: [Word]) -> List<Share> {
   claim every at, word in words { receives(words, word, result[at]) }
 
   words.map(word => Share { denominator: count_parts(words, word, 0) })
+}
+
+pub spec fn has_no_repeats(words: [Word]) -> Bool {
+  every later in 0..words.size {
+    every earlier in 0..later { words[earlier] != words[later] }
+  }
+}
+
+// The shares add up to the whole river. To add them, each is written as `numerator(word) / whole`,
+// over any common denominator.
+pub proof fn shares_make_the_whole(words: [Word], whole: Int, numerator: fn(Word) -> Int) {
+  require words.size > 0, has_no_repeats(words)
+  require every word in words { numerator(word) * parts(words, word, 0) == whole }
+  claim words.sum(numerator) == whole
+
+  water_is_kept(words, 0, whole, numerator)
+}
+
+// A word's share depends on which words are dug, and not on their order.
+pub proof fn order_is_ignored(first: [Word], second: [Word], word: Word) {
+  require is_subset(first, second), is_subset(second, first), first.has(word)
+  claim parts(first, word, 0) == parts(second, word, 0)
+
+  parts_grow(first, second, word, 0)
+  parts_grow(second, first, word, 0)
+}
+
+// New words never give an older one more water, and never leave it dry.
+pub proof fn new_words_only_take(before: [Word], after: [Word], word: Word) {
+  require is_subset(before, after), before.has(word)
+  claim 1 <= parts(before, word, 0) <= parts(after, word, 0)
+
+  parts_grow(before, after, word, 0)
+}
+
+pub spec fn is_subset(few: [Word], many: [Word]) -> Bool {
+  every word in few { many.has(word) }
 }
