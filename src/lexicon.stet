@@ -14,10 +14,12 @@ fn parse(text: [u8]) -> List<Word> {
   text.words().map(word => Word.of(word.utf8_lossy()) else panic("words.txt has a bad word"))
 }
 
+pub fn is_listed(spelling: Str) -> Bool { listed.any(word => word == spelling) }
+
 // Returns the word that's spelled this way, if it's listed.
 pub fn find(spelling: Str) -> Word? {
-  claim (result is not none) == listed.any(word => word == spelling)
-  claim if result is some(word) { word == spelling and listed.has(word) }
+  claim (result is not none) == is_listed(spelling)
+  claim if result is some(word) { word == spelling }
 
   listed.first_where(word => word == spelling)
 }
