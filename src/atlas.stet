@@ -1,6 +1,7 @@
 // The coasts, in the order that they're played.
 import ./coast { Coast }
 import ./lexicon { Word }
+import ./survey
 
 pub type CoastNumber = Int where it >= 1, "must be 1 or more"
 
@@ -68,7 +69,14 @@ const lessons: List<Lesson> = [
   },
 ]
 
+// After the lessons, coasts start with five villages, and gain one at every third coast.
+fn village_count(number: CoastNumber) -> survey.VillageCount {
+  require number > lessons.size
+
+  min(5 + (number - lessons.size - 1) / 3, survey.max_villages)
+}
+
 pub fn coast_at(number: CoastNumber) -> Coast {
-  lesson = lessons[(number - 1) % lessons.size]
+  lesson = lessons.get(number - 1) else return survey.discover(number, village_count(number))
   Coast(lesson.title, lesson.advice, lesson.old_words + lesson.new_words, lesson.old_words)
 }

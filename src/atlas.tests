@@ -18,3 +18,19 @@ test "each lesson starts with its old channels, and can be won" {
     expect_playable(puzzle)
   }
 }
+
+test "uncharted coasts grow, have a mix of shares, and can be won" {
+  for number in 11..=100 {
+    puzzle = coast_at(number)
+    expect_playable(puzzle)
+    expect puzzle.start().words.size == puzzle.villages.size / 2
+    expect Set.of(puzzle.answer.shares.map(share => share.denominator)).size >= 3
+  }
+
+  expect [11, 14, 23, 100].map(number => coast_at(number).villages.size) == [5, 6, 9, 9]
+}
+
+test "any number gives a coast, and always the same one" (number: CoastNumber) {
+  expect_playable(coast_at(number))
+  expect coast_at(number) == coast_at(number)
+}

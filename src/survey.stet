@@ -1,0 +1,49 @@
+// Invents coasts, by growing an answer one branch at a time.
+import random { Rng }
+import ./coast { Coast }
+import ./flow
+import ./lexicon { Word }
+
+// Nine channels fit on a terminal of 24 rows without scrolling.
+pub const max_villages = 9
+
+pub type VillageCount = Int where 2 <= it <= max_villages
+
+const drafts_per_coast = 12
+const finest_pleasant_share = 60
+
+const moods = ["Misty", "Broken", "Silver", "Tangled", "Quiet", "Windy", "Amber", "Far", "Sunken"]
+const places = ["Flats", "Shoals", "Sound", "Marshes", "Reach", "Bight", "Sands", "Lagoon"]
+
+// The same seed always gives the same coast.
+pub fn discover(seed: Int, village_count: VillageCount) -> Coast {
+  var rng = random.new(seed)
+  drafts = List.filled_by(drafts_per_coast, _ => grow(edit rng, village_count))
+  words = drafts.max_by(draft => interest(draft)) else panic("there's always a draft")
+  old_words = rng.sample(words, village_count / 2)
+  title = "The {moods[rng.below(moods.size)]} {places[rng.below(places.size)]}"
+  Coast(title, "These are uncharted waters. Start from the old channels.", words, old_words)
+}
+
+fn grow(edit rng: Rng, size: VillageCount) -> List<Word> {
+  var words = rng.sample(lexicon.listed, 1)
+  while words.size < size {
+    parent = words[rng.below(words.size)]
+    fork = parent.first_bytes(rng.below(lexicon.max_letters))
+    if rng.choice(new_branches(words, fork)) is some(word) { words.push(word) }
+  }
+
+  words
+}
+
+// Returns the listed words that leave all of `words` just after the letters of `fork`.
+fn new_branches(words: [Word], fork: Str) -> List<Word> {
+  taken = words.filter(word => word.starts_with(fork)).map(word => word.get(fork.size))
+  lexicon.starting_with(fork).filter(word => not taken.has(word.get(fork.size)))
+}
+
+// A good puzzle has many different shares, and none that's a mere trickle.
+fn interest(words: [Word]) -> (Bool, Int) {
+  denominators = flow.divide(words).map(share => share.denominator)
+  (denominators.all(parts => parts <= finest_pleasant_share), Set.of(denominators).size)
+}
