@@ -28,9 +28,7 @@ fn village_name(number: Size) -> Text {
 // Makes a village for each of `words`, which asks for the share that its word receives. The words
 // that are also in `old_words` are dug from the start.
 pub fn Coast.new(title: Str, advice: Str, words: [Word], old_words: [Word]) -> Coast {
-  require words.all(word => lexicon.is_listed(word))
-
-  answer = Delta(words)
+  answer = Delta(words.map(word => lexicon.find(word) else panic("{word} isn't listed")))
   first_name = words.sum(word => word.bytes.sum(letter => Int(letter)))
   var settled = List<Village>()
   for at, word in answer.words {

@@ -20,7 +20,7 @@ pub fn Delta.new(typed: [Word]) -> Delta {
   Delta { shares: flow.divide(words), words }
 }
 
-pub fn Delta.with_channel(self, added: Word) -> Delta {
+pub fn Delta.with_channel(take self, added: Word) -> Delta {
   claim every word: Word {
     result.words.has(word) == (@words.has(word) or word == added)
   }

@@ -14,11 +14,15 @@ fn parse(text: [u8]) -> List<Word> {
   text.words().map(word => Word.of(word.utf8_lossy()) else panic("words.txt has a bad word"))
 }
 
-pub fn is_listed(spelling: Str) -> Bool { listed.any(word => word == spelling) }
+// It's opaque so that other proofs don't work through thousands of words.
+pub spec fn is_listed(spelling: Str) -> Bool {
+  opaque
+  listed.any(word => word == spelling)
+}
 
 // Returns the word that's spelled this way, if it's listed.
 pub fn find(spelling: Str) -> Word? {
-  claim (result is not none) == is_listed(spelling)
+  claim (result is not none) == is_listed(spelling) by { unfold is_listed(spelling) }
   claim if result is some(word) { word == spelling }
 
   listed.first_where(word => word == spelling)

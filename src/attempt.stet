@@ -1,0 +1,58 @@
+// A player's work on one coast, and the moves that change it.
+import ./coast { Coast }
+import ./delta { Delta }
+import ./lexicon { Word }
+
+pub type Refusal = not_listed | already_dug | not_dug | old_channel
+
+pub type Attempt {
+  pub readonly coast: Coast,
+  pub readonly dug: Delta,
+  pub readonly hints: List<Word> = [],
+}
+  claim every word in @dug.words { lexicon.is_listed(word) }
+  claim every word in @hints { @coast.answer.words.has(word) }
+
+pub fn Attempt.new(take puzzle: Coast) -> Attempt { Attempt { dug: puzzle.start(), coast: puzzle } }
+
+pub fn Attempt.is_won(self) -> Bool { @coast.is_won_by(@dug) }
+
+pub fn Attempt.dig(edit self, spelling: Str) {
+  claim succeeds == (lexicon.is_listed(spelling) and not (old @dug).has(spelling))
+  claim if fails { self == old self }
+  claim if succeeds {
+    every word: Word {
+      @dug.words.has(word) == ((old @dug).words.has(word) or word == spelling)
+    }
+  }
+
+  word = lexicon.find(spelling) else fail Refusal.not_listed
+  if @dug.has(spelling) { fail Refusal.already_dug }
+  @dug = @dug.with_channel(word)
+}
+
+pub fn Attempt.fill_in(edit self, spelling: Str) {
+  claim succeeds == ((old @dug).has(spelling) and not @coast.is_old_channel(spelling))
+  claim if fails { self == old self }
+  claim if succeeds {
+    every word: Word {
+      @dug.words.has(word) == ((old @dug).words.has(word) and word != spelling)
+    }
+  }
+
+  if not @dug.has(spelling) { fail Refusal.not_dug }
+  if @coast.is_old_channel(spelling) { fail Refusal.old_channel }
+  @dug = @dug.without_channel(spelling)
+}
+
+pub fn Attempt.restart(edit self) { @dug = @coast.start() }
+
+// The words of the answer that the player hasn't been told.
+pub fn Attempt.secrets(self) -> List<Word> {
+  @coast.answer.words.filter(word => not @coast.is_old_channel(word) and not @hints.has(word))
+}
+
+// Gives away one more word of the answer, preferring one that isn't dug already.
+pub fn Attempt.take_hint(edit self) {
+  if @secrets().min_by(word => @dug.has(word)) is some(word) { @hints.push(word) }
+}

@@ -1,0 +1,44 @@
+import ./atlas
+
+// Its old channel is "river", which has to get a sixth.
+fn old_channel_coast() -> Attempt { Attempt(atlas.coast_at(3)) }
+
+test "any answer wins, and one word too many spoils it" {
+  var attempt = old_channel_coast()
+  for word in ["red", "run", "owl"] {
+    expect not attempt.is_won()
+    attempt.dig(word)
+  }
+
+  expect attempt.is_won()
+  attempt.dig("oak")
+  expect not attempt.is_won()
+  attempt.fill_in("owl")
+  expect attempt.is_won()
+  attempt.restart()
+  expect attempt.dug.words == ["river"]
+}
+
+test "each refusal gives its reason" {
+  var attempt = old_channel_coast()
+  expect attempt.dig("rivers") fails :not_listed
+  expect attempt.dig("river") fails :already_dug
+  expect attempt.fill_in("river") fails :old_channel
+  expect attempt.fill_in("cat") fails :not_dug
+  expect attempt == old_channel_coast()
+}
+
+test "digging all of the hints wins" {
+  var attempt = Attempt(atlas.coast_at(each(1..=30)))
+  for _ in 0..10 { attempt.take_hint() }
+  expect attempt.secrets().is_empty()
+  for word in copy attempt.hints { attempt.dig(word) }
+  expect attempt.is_won()
+}
+
+test "a hint isn't spent on a word that's dug" {
+  var attempt = old_channel_coast()
+  attempt.dig("rain")
+  attempt.take_hint()
+  expect attempt.hints == ["rock"]
+}
