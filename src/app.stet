@@ -24,6 +24,11 @@ pub fn App.set_draft(edit self, take draft: Text) {
   @notice = none
 }
 
+// The word that the player is working on, which the map keeps in sight.
+pub fn App.focus(self) -> Text {
+  if @notice is some(:dug(word)) { word } else { @draft }
+}
+
 // Anything but a letter is ignored.
 pub fn App.type_char(edit self, char: Char) {
   letter = char.lower_ascii()

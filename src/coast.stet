@@ -15,7 +15,7 @@ pub type Coast {
   claim villages.line_up(@villages, @answer)
 
 const name_starts = [
-  "Ash", "Crab", "Dun", "Eel", "Fen", "Gull", "Kelp", "Mud", "Oak", "Pike", "Reed", "Salt", "Tern",
+  "Ash", "Crab", "Dun", "Eel", "Fen", "Gull", "Kelp", "Mud", "Oak", "Pike", "Reed", "Sand", "Tern",
 ]
 
 const name_ends = ["by", "ford", "wick", "holm", "ton", "mere", "port"]

@@ -3,7 +3,10 @@ import extra/term_ui as ui
 import extra/tui { Run, Style }
 import ./app { App, Notice }
 import ./attempt { Attempt }
+import ./picture
 import ./villages
+
+const ripple_period = 200ms
 
 const strong = Style { bold: true }
 const faint = Style { dim: true }
@@ -14,8 +17,7 @@ const bad = Style { color: :red, bold: true }
 pub fn show(edit game: App) {
   heading(game)
   demands(game.attempt)
-  for at, word in game.attempt.dug.words { ui.label(" {word} {game.attempt.dug.shares[at]}") }
-  ui.spacer()
+  river_map(game)
   line([guidance(game.attempt)])
   prompt(game)
   key_line()
@@ -78,6 +80,18 @@ fn demands(current: Attempt) {
   runs.insert(0, Run { text: "Asked ", style: faint })
   runs.push(Run { text: " = 1", style: faint })
   line(runs)
+}
+
+fn river_map(game: App) {
+  _ = ui.every("ripple", ripple_period)
+  beat = ui.elapsed().ms() / ripple_period.ms()
+  ui.canvas((edit frame) => {
+    if frame.columns < picture.min_columns or frame.rows < picture.min_rows {
+      frame.put(1, frame.rows / 2, "Enlarge the window to see the map.", bad)
+    } else {
+      picture.draw(edit frame, game.attempt, game.focus(), beat)
+    }
+  })
 }
 
 fn guidance(current: Attempt) -> Run {

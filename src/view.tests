@@ -54,3 +54,36 @@ test "hints give an answer away a word at a time" {
   expect screen_after("!", coast: 3).contains("dig just: rain ? ?")
   expect screen_after("!!!!", coast: 3).contains("dig just: rain rock sea")
 }
+
+fn row_with(screen: Str, text: Str) -> Text {
+  screen.lines().first_where(row => row.contains(text)) else panic("no {text} in\n{screen}")
+}
+
+test "each mouth shows its share, and the village that it waters" {
+  screen = screen_after("car cat dog ")
+  expect row_with(screen, "car   1/4").contains("has 1/4 ✓")
+  expect row_with(screen, "cat   1/4").contains("has 1/4 ✓")
+  expect row_with(screen, "dog   1/2").contains("has 1/2 ✓")
+}
+
+test "a thirsty village waits at its old channel" {
+  row = row_with(screen_after("", coast: 3), "river all")
+  expect row.contains("♜") and row.contains("wants 1/6")
+}
+
+test "a crowded map follows the chosen channel, and still shows every village" {
+  crowd = "ant cow dog eel fox gnu hen imp jay koi owl pig ram yak zoo "
+  bottom = screen_after(crowd, coast: 10)
+  expect bottom.contains("zoo   1/17") and not bottom.contains("ant   1/17")
+  expect bottom.count(" wants ") == 9 and row_with(bottom, " more ").contains("↑")
+  top = screen_after(crowd + down, coast: 10)
+  expect top.contains("ant   1/17") and row_with(top, " more ").contains("↓")
+}
+
+test "a window of any size shows all of the villages, or asks for room" {
+  size = (each(40, 63, 64, 65, 80, 250), each(8..26))
+  screen = screen_after("bay gull ", coast: 10, size: size)
+  expect (screen.count("⌂") + screen.count("♜") == 9) != screen.contains("Enlarge the window")
+}
+
+test "a tiny window does no harm" { _ = screen_after("cat d", size: (each(0..3), each(0..3))) }
