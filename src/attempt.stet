@@ -45,6 +45,15 @@ pub fn Attempt.fill_in(edit self, spelling: Str) {
   @dug = @dug.without_channel(spelling)
 }
 
+// Returns the river as it would be with this draft dug. An unfinished word has a plan too, once it
+// has left the other channels, since its remaining letters can't change any share.
+pub fn Attempt.plan(self, draft: Str) -> Delta? {
+  word = try Word.of(draft)
+  if @dug.has(draft) or lexicon.starting_with(draft).is_empty() { return none }
+  is_alone = not @dug.words.any(other => other.starts_with(draft))
+  if is_alone or lexicon.find(draft) is not none { @dug.with_channel(word) } else { none }
+}
+
 pub fn Attempt.restart(edit self) { @dug = @coast.start() }
 
 // The words of the answer that the player hasn't been told.

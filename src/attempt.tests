@@ -1,3 +1,4 @@
+import random
 import ./atlas
 
 // Its old channel is "river", which has to get a sixth.
@@ -41,4 +42,18 @@ test "a hint isn't spent on a word that's dug" {
   attempt.dig("rain")
   attempt.take_hint()
   expect attempt.hints == ["rock"]
+}
+
+test "a plan has the shares that digging gives, however the word goes on" (seed: u32) {
+  var rng = random.new(seed), attempt = old_channel_coast()
+  for word in rng.sample(lexicon.starting_with("sta"), 6) {
+    plans = List.filled_by(word.size, last => attempt.plan(word.first_bytes(last + 1)))
+    attempt.dig(word)
+    expect plans[word.size - 1] == attempt.dug
+    expect plans.all(plan => plan is none or plan?.shares == attempt.dug.shares)
+  }
+}
+
+test "there's no plan for a draft that's undecided, dug or hopeless" {
+  expect old_channel_coast().plan(each("", "ri", "river", "zz", "planet")) is none
 }

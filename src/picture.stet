@@ -20,6 +20,8 @@ const ripple_spacing = 13
 
 const white: Color = :numbered(231)
 const black: Color = :numbered(16)
+const lit: Color = :numbered(226)
+const earth: Color = :numbered(94)
 const watered: Color = :numbered(120)
 const thirsty: Color = :numbered(222)
 
@@ -35,25 +37,47 @@ fn Columns.new(width: Int) -> Columns {
 
 fn Columns.fork(self, depth: Int) -> Int { @first_fork + depth * @reach_width }
 
-data Picture { river: read Delta, layout: Layout, columns: Columns, beat: Int }
+// `river` is what's drawn: the channels that are `dug`, and the one that's planned, if any.
+data Picture {
+  dug: read Delta,
+  river: Delta,
+  focus: Str,
+  layout: Layout,
+  columns: Columns,
+  beat: Int,
+}
 
+// `focus` is the word that the player is working on. It's lit, or planned if it isn't dug.
 pub fn draw(edit frame: Frame, current: Attempt, focus: Str, beat: Int) {
   require frame.columns >= min_columns, frame.rows >= min_rows
 
-  river = current.dug
+  river = current.plan(focus) else current.dug
   layout = Layout(river, frame.rows, river.find(focus) else 0)
-  picture = Picture { river, layout, columns: Columns(frame.columns), beat }
+  picture = Picture {
+    dug: current.dug,
+    river,
+    focus,
+    layout,
+    columns: Columns(frame.columns),
+    beat,
+  }
+
   land = Scenery { shore: picture.columns.shore, beat }
   land.draw(edit frame)
   picture.carve(frame.columns, frame.rows).draw(edit frame, land)
   for reach in picture.layout.reaches {
-    picture.draw_ripples(edit frame, reach)
+    if not picture.is_dry(reach) { picture.draw_ripples(edit frame, reach) }
     picture.draw_letter(edit frame, reach)
   }
 
   picture.draw_labels(edit frame)
   picture.draw_villages(edit frame, current)
   picture.draw_overflow(edit frame)
+}
+
+// Whether only the planned channel runs here.
+fn Picture.is_dry(self, reach: Reach) -> Bool {
+  reach.end - reach.first == 1 and not @dug.has(@river.words[reach.first])
 }
 
 fn Picture.carve(self, columns: Size, rows: Size) -> Riverbed {
@@ -63,7 +87,11 @@ fn Picture.carve(self, columns: Size, rows: Size) -> Riverbed {
     bed.cut(column, source - half_width(1.0), source + half_width(1.0), scenery.water)
   }
 
-  for reach in @layout.reaches { @carve_reach(edit bed, reach, scenery.water) }
+  // Where they overlap at a fork, water covers the dry bed.
+  for reach in @layout.reaches.sorted_by(each => not @is_dry(each)) {
+    @carve_reach(edit bed, reach, if @is_dry(reach) { earth } else { scenery.water })
+  }
+
   bed
 }
 
@@ -112,13 +140,24 @@ fn Picture.draw_ripples(self, edit frame: Frame, reach: Reach) {
 fn Picture.draw_letter(self, edit frame: Frame, reach: Reach) {
   letter = reach.letter else return
   column = @columns.fork(reach.depth + 1) - 1
-  frame.put(column, reach.row, "{Char(letter)}".upper_ascii(), afloat(white))
+  is_lit = @focus.starts_with(@river.words[reach.first].first_bytes(reach.depth + 1))
+  style =
+    afloat(if is_lit { lit } else { white }, if @is_dry(reach) { earth } else { scenery.water })
+  frame.put(column, reach.row, "{Char(letter)}".upper_ascii(), Style { ..style, bold: is_lit })
 }
 
+// A label has the word and its share, and an arrow to the share that the plan would give it.
 fn Picture.draw_labels(self, edit frame: Frame) {
   for channel, word in @river.words {
-    label = "{word.pad_end(max_letters)} {@river.shares[channel]}"
-    frame.put(@columns.labels + 2, @layout.mouth_rows[channel], label, afloat(white))
+    planned = @river.shares[channel]
+    (shares, style) = match @dug.share_of(word) {
+      none => ("0→{planned}", afloat(lit, earth))
+      some(share) if share != planned => ("{share}→{planned}", afloat(thirsty))
+      some(share) => ("{share}", afloat(if word == @focus { lit } else { white }))
+    }
+
+    label = "{word.pad_end(max_letters)} {shares}"
+    frame.put(@columns.labels + 2, @layout.mouth_rows[channel], label, style)
   }
 }
 

@@ -86,4 +86,12 @@ test "a window of any size shows all of the villages, or asks for room" {
   expect (screen.count("⌂") + screen.count("♜") == 9) != screen.contains("Enlarge the window")
 }
 
-test "a tiny window does no harm" { _ = screen_after("cat d", size: (each(0..3), each(0..3))) }
+test "a tiny window does no harm" {
+  expect screen_after("cat d", size: (each(0..3), each(0..3))) succeeds
+}
+
+test "a draft shows what it would take from the older channels" {
+  screen = screen_after("car dog cat")
+  expect row_with(screen, "car   1/2→1/4").contains("has 1/2 ✓")
+  expect screen.contains("cat   0→1/4") and not row_with(screen, "dog   1/2").contains("→")
+}
