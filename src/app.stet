@@ -1,6 +1,7 @@
 // The state of the game, and what the player can do to it. It knows nothing about the screen.
 import ./atlas { CoastNumber }
 import ./attempt { Attempt, Refusal }
+import ./lexicon
 
 // What came of the word that was last entered.
 pub type Notice = dug(Text) | filled_in(Text) | refused(Text, Refusal)
@@ -37,6 +38,13 @@ pub fn App.type_char(edit self, char: Char) {
 
 pub fn App.erase_letter(edit self) {
   if not @draft.is_empty() { @set_draft(@draft.first_bytes(@draft.size - 1)) }
+}
+
+// Extends the draft to the shortest listed word that isn't dug.
+pub fn App.complete_draft(edit self) {
+  longer =
+    lexicon.starting_with(@draft).filter(word => word != @draft and not @attempt.dug.has(word))
+  if longer.min_by(word => word.size) is some(word) { @set_draft(word) }
 }
 
 // Digs the draft, or fills it in if it's dug already.

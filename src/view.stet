@@ -3,10 +3,12 @@ import extra/term_ui as ui
 import extra/tui { Run, Style }
 import ./app { App, Notice }
 import ./attempt { Attempt }
+import ./lexicon
 import ./picture
 import ./villages
 
 const ripple_period = 200ms
+const word_list_rows = 2
 
 const strong = Style { bold: true }
 const faint = Style { dim: true }
@@ -20,8 +22,9 @@ pub fn show(edit game: App) {
   river_map(game)
   line([guidance(game.attempt)])
   prompt(game)
+  word_list(game.draft)
   key_line()
-  ui.on_event(event => handle_key(edit game, event))
+  ui.intercept_keys(event => handle_key(edit game, event))
 }
 
 fn handle_key(edit game: App, event: tui.Event) -> Bool {
@@ -32,6 +35,7 @@ fn handle_key(edit game: App, event: tui.Event) -> Bool {
     :key(:enter, _) if game.draft.is_empty() and game.attempt.is_won() => game.sail(:next)
     :key(:enter, _) | :key(:char(' '), :plain) => game.enter_draft()
     :key(:char(char), :plain) => game.type_char(char)
+    :key(:tab, _) => game.complete_draft()
     :key(:backspace, _) => game.erase_letter()
     :key(:escape, _) => game.set_draft("")
     :key(:up, _) => game.pick_channel(:previous)
@@ -109,8 +113,38 @@ fn prompt(game: App) {
     Run { text: "> {game.draft}", style: strong },
     Run { text: " ", style: Style { reverse: true } },
     Run { text: "  " },
-    if game.notice is some(notice) { report(notice) } else { Run { text: "" } },
+    if game.notice is some(notice) { report(notice) } else { outlook(game.attempt, game.draft) },
   ])
+}
+
+// What Enter would do with the draft.
+fn outlook(current: Attempt, draft: Str) -> Run {
+  text = if current.coast.is_old_channel(draft) {
+    "This old channel is here to stay."
+  } else if current.dug.has(draft) {
+    "Enter fills this channel in."
+  } else if lexicon.find(draft) is not none {
+    "Enter digs this channel."
+  } else {
+    ""
+  }
+
+  Run { text, style: faint }
+}
+
+fn word_list(draft: Str) {
+  ui.column(height: :fixed(word_list_rows), padding: (1, 0), () => ui.with_size((columns, _) => {
+    ui.styled_text([Run { text: suggestions(draft, columns), style: faint }])
+  }))
+}
+
+// All of the words that begin with the draft if they fit, and otherwise one for each next letter.
+fn suggestions(draft: Str, columns: Int) -> Text {
+  matches = lexicon.starting_with(draft)
+  if matches.is_empty() { return "No listed word begins that way." }
+  in_full = matches.join(" ")
+  if in_full.size <= word_list_rows * (columns - lexicon.max_letters) { return in_full }
+  "{matches.size.with_commas()} words, such as: {lexicon.one_for_each_branch(draft).join(" ")}"
 }
 
 fn report(notice: Notice) -> Run {

@@ -24,7 +24,7 @@ test "the order of typing leaves no mark on the screen" {
 }
 
 test "the draft takes letters in either case, and can be erased" {
-  expect screen_after("\x7fC4é-ax\x7ft").contains("> cat\n")
+  expect screen_after("\x7fC4é-ax\x7ft").contains("> cat ")
   expect not screen_after("cat\x1b").contains("> cat")
 }
 
@@ -94,4 +94,15 @@ test "a draft shows what it would take from the older channels" {
   screen = screen_after("car dog cat")
   expect row_with(screen, "car   1/2→1/4").contains("has 1/2 ✓")
   expect screen.contains("cat   0→1/4") and not row_with(screen, "dog   1/2").contains("→")
+}
+
+test "the word list narrows as letters are typed" {
+  expect screen_after("st").contains("words, such as: stab stem stir stop strap stub sty")
+  expect screen_after("riv").contains("rival river rivet")
+  expect screen_after("rivv").contains("No listed word begins that way.")
+}
+
+test "Tab finishes a word that isn't dug" {
+  expect screen_after("rive\t", coast: 3).contains("> rivet   Enter digs this channel.")
+  expect screen_after("zz\t") == screen_after("zz")
 }
