@@ -12,6 +12,7 @@ pub type App {
   // The letters that are typed and not yet entered.
   pub readonly draft: Text = "",
   pub readonly notice: Notice? = none,
+  pub shows_help: Bool = false,
   // The other coasts that the player has visited, as they were left.
   set_aside: Map<CoastNumber, Attempt> = Map(),
 }

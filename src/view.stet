@@ -3,6 +3,7 @@ import extra/term_ui as ui
 import extra/tui { Run, Style }
 import ./app { App, Notice }
 import ./attempt { Attempt }
+import ./help
 import ./lexicon
 import ./picture
 import ./villages
@@ -24,12 +25,16 @@ pub fn show(edit game: App) {
   prompt(game)
   word_list(game.draft)
   key_line()
+  if game.shows_help { help.show() }
   ui.intercept_keys(event => handle_key(edit game, event))
 }
 
 fn handle_key(edit game: App, event: tui.Event) -> Bool {
   match event {
     :key(:char('q'), :ctrl) => ui.quit()
+    :key(:escape | :enter | :char(_), :plain) if game.shows_help => game.shows_help = false
+    _ if game.shows_help => return false  // The dialog has keys for scrolling.
+    :key(:char('?'), :plain) => game.shows_help = true
     :key(:char('r'), :ctrl) => game.restart()
     :key(:char('!'), :plain) => game.take_hint()
     :key(:enter, _) if game.draft.is_empty() and game.attempt.is_won() => game.sail(:next)
@@ -167,6 +172,7 @@ const main_keys: List<(Text, Text)> = [
   ("↑↓", "channels"),
   ("←→", "coasts"),
   ("!", "hint"),
+  ("?", "help"),
   ("Ctrl-Q", "quit"),
 ]
 

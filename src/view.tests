@@ -106,3 +106,39 @@ test "Tab finishes a word that isn't dug" {
   expect screen_after("rive\t", coast: 3).contains("> rivet   Enter digs this channel.")
   expect screen_after("zz\t") == screen_after("zz")
 }
+
+test "keys don't reach the game while the help is open" {
+  expect screen_after("?").contains("restart this coast")
+  expect screen_after("cat?{right}\x12" + each("x", "\r", "\x1b")) == screen_after("cat")
+}
+
+const moves: List<Text> = [
+  "s",
+  "t",
+  "a",
+  "e",
+  "\t",
+  "\t\r",
+  "\r",
+  "\x7f",
+  "\x12",
+  "!",
+  "?",
+  up,
+  down,
+  down + "\r",
+  left,
+  right,
+]
+
+test "whatever is pressed, the old channels stay and every village is shown" (choices: [u8; 24]) {
+  var game = App(8), session = ui.Session.new((80, 24))
+  for choice in choices { session.send_keys(moves[choice % moves.size]) }
+  frame = session.render((edit provider) => with ui.View = edit provider { show(edit game) })
+  screen = frame.text()
+  coast = game.attempt.coast
+  expect coast.start().words.all(word => game.attempt.dug.has(word))
+  if not game.shows_help {
+    expect screen.count("⌂") + screen.count("♜") == coast.villages.size
+  }
+}
