@@ -21,7 +21,7 @@ const ripple_spacing = 13
 const white: Color = :numbered(231)
 const black: Color = :numbered(16)
 const lit: Color = :numbered(226)
-const earth: Color = :numbered(94)
+const earth: Color = :rgb(135, 62, 0)  // In 16 colors it's red, and not the yellow of its letters.
 const watered: Color = :numbered(120)
 const thirsty: Color = :numbered(222)
 

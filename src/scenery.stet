@@ -2,7 +2,8 @@
 import random
 import extra/tui { Color, Frame, Style }
 
-pub const water: Color = :numbered(25)
+// With any more green, a terminal of 16 colors shows this as cyan, and the text on it is lost.
+pub const water: Color = :rgb(0, 80, 175)
 pub const foam: Color = :numbered(74)
 const grass: Color = :numbered(65)
 
