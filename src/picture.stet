@@ -156,8 +156,10 @@ fn Picture.draw_labels(self, edit frame: Frame) {
       some(share) => ("{share}", afloat(if word == @focus { lit } else { white }))
     }
 
+    // A long label moves left, since a village would hide its last digits.
     label = "{word.pad_end(max_letters)} {shares}"
-    frame.put(@columns.labels + 2, @layout.mouth_rows[channel], label, style)
+    column = min(@columns.labels + 2, @columns.shore - label.char_count())
+    frame.put(column, @layout.mouth_rows[channel], label, style)
   }
 }
 

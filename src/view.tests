@@ -142,3 +142,8 @@ test "whatever is pressed, the old channels stay and every village is shown" (ch
     expect screen.count("⌂") + screen.count("♜") == coast.villages.size
   }
 }
+
+test "a village doesn't hide the end of a long fraction" {
+  screen = screen_after("ant bee sad sea stab stem stop stow cat sun stu", coast: 5)
+  expect row_with(screen, "♜").contains("stone 1/144→1/192")
+}
