@@ -47,7 +47,11 @@ pub fn Coast.is_old_channel(self, spelling: Str) -> Bool {
 }
 
 // The river as the player finds it.
-pub fn Coast.start(self) -> Delta { Delta(@answer.words.filter(word => @is_old_channel(word))) }
+pub fn Coast.start(self) -> Delta {
+  claim flow.is_subset(result.words, @answer.words)
+
+  Delta(@answer.words.filter(word => @is_old_channel(word)))
+}
 
 pub fn Coast.is_won_by(self, dug: Delta) -> Bool { villages.are_satisfied(@villages, dug) }
 

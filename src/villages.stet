@@ -70,6 +70,7 @@ fn spare_channel(villages: [Village], village: Village, dug: Delta, taken: [Size
 }
 
 pub fn are_satisfied(villages: [Village], dug: Delta) -> Bool {
+  claim result == every source in water(villages, dug) { source is not none }
   claim if line_up(villages, dug) { result }
 
   water(villages, dug).all(source => source is not none)

@@ -29,6 +29,11 @@ fn main() {
   wait_for(terminal, edit screen, "Coast 1: Headwaters")
   terminal.add("car\rcat\rdog\r".bytes)
   wait_for(terminal, edit screen, "Every village has its share")
+
+  // Far more channels than any coast needs: Tab finds 100 different words.
+  terminal.add("b\t\rc\t\rp\t\rs\t\r".repeat(25).bytes)
+  terminal.add("zebra\r".bytes)
+  wait_for(terminal, edit screen, "zebra 1/6")
   terminal.add("\x11".bytes)
 
   // Read to the end, since it can't end while the terminal's buffer is full.
