@@ -13,3 +13,13 @@
 5. Every coast can be won, with words from the list.
 6. I win when every village has a channel of its own with exactly its share, and not before.
 7. I can dig any listed word, and nothing else. A refused move changes nothing.
+
+## Other rules that a player would notice
+- With no channel dug, the river stops at its source and nobody has a share.
+- A coast's number always gives the same puzzle. Changing the word list changes those after the tenth.
+- Invented coasts grow from five villages to nine, and half of them, rounded down, live on old channels.
+- A coast stays as it was left until the program ends. Quitting after the first prints how to come back.
+- On a won coast, Enter with nothing typed goes to the next. Digging more there undoes the win.
+- Hints all come from one answer, which may not include the player's words. They're free, and a restart keeps them.
+- Capitals count as small letters. Other characters, and pasted text, are ignored.
+- The map scrolls to follow the word that's being typed or picked. Below 64 by 16, it asks for a larger window.
