@@ -109,7 +109,7 @@ pub proof fn order_is_ignored(first: [Word], second: [Word], word: Word) {
   claim parts(first, word, 0) == parts(second, word, 0)
 
   parts_grow(first, second, word, 0)
-  parts_grow(second, first, word, 0)
+  parts_grow(second, first, word, 0)  // So each is at most the other.
 }
 
 // New words never give an older one more water, and never leave it dry.

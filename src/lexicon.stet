@@ -22,7 +22,7 @@ pub spec fn is_listed(spelling: Str) -> Bool {
 
 // Returns the word that's spelled this way, if it's listed.
 pub fn find(spelling: Str) -> Word? {
-  claim (result is not none) == is_listed(spelling) by { unfold is_listed(spelling) }
+  claim (result is not none) == is_listed(spelling)
   claim if result is some(word) { word == spelling }
 
   listed.first_where(word => word == spelling)

@@ -21,8 +21,6 @@ proof fn parts_grow(few: [Word], many: [Word], word: Word, depth: Int) {
     prove every other in 0..way_count {
       if is_taken(few, depth, other) { is_taken(many, depth, other) }
     }
-
-    prove 1 <= branch_count(few, depth) <= branch_count(many, depth)
   }
 }
 
@@ -39,12 +37,6 @@ spec fn run_together(words: [Word], depth: Int) -> Bool {
 proof fn same_course_same_word(a: Word, b: Word) {
   require every at in 0..max_letters { way_at(a, at) == way_at(b, at) }
   claim a == b
-
-  prove every at in 0..max_letters { a.get(at) == b.get(at) } by {
-    prove way_at(a, at) == way_at(b, at)
-  }
-
-  prove a.size == b.size
 }
 
 // What enters a stretch of river, `water`, is what leaves by its mouths.
