@@ -22,6 +22,13 @@ pub fn way_at(word: Word, depth: Int) -> Int {
   if word.get(depth) is some(letter) { Int(letter - 'a') + 1 } else { 0 }
 }
 
+// Two words part at a fork exactly when their spellings differ there.
+pub proof fn ways_follow_spelling(a: Word, b: Word, depth: Int) {
+  require 0 <= depth < max_letters
+
+  claim (way_at(a, depth) == way_at(b, depth)) == (a.get(depth) == b.get(depth))
+}
+
 // The words that go this way at a fork.
 spec fn branch(words: [Word], depth: Int, way: Int) -> [Word] {
   require 0 <= depth < max_letters
