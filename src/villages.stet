@@ -6,12 +6,30 @@ import ./lexicon { Word }
 // A village that lives on an old channel takes water only from that one, and has it to itself.
 pub data Village { name: Text, wants: Share, old_channel: Word? = none }
 
+// Whether a village lives on the channel that's spelled this way.
+pub spec fn is_settled(villages: [Village], spelling: Str) -> Bool {
+  any village in villages { village.old_channel is some(home) and home == spelling }
+}
+
+// The rule for a village's water: exactly its share, from its old channel if it has one, and
+// otherwise from a channel that no village lives on.
+spec fn may_use(villages: [Village], village: Village, dug: Delta, channel: Int) -> Bool {
+  0 <= channel < dug.words.size
+    and dug.shares[channel] == village.wants
+    and (village.old_channel == dug.words[channel]
+      or (village.old_channel is none and not is_settled(villages, dug.words[channel])))
+}
+
 pub fn is_old_channel(villages: [Village], spelling: Str) -> Bool {
+  claim result == is_settled(villages, spelling)
+
   villages.any(village => village.old_channel is some(word) and word == spelling)
 }
 
 // Whether this channel would satisfy `village`, which is one of `villages`.
 pub fn suits(villages: [Village], village: Village, dug: Delta, channel: Int) -> Bool {
+  claim result == may_use(villages, village, dug, channel)
+
   word = dug.words.get(channel) else return false
   is_its_own = match village.old_channel {
     some(home) => word == home
@@ -23,7 +41,7 @@ pub fn suits(villages: [Village], village: Village, dug: Delta, channel: Int) ->
 
 // Whether the first channel suits the first village, the second the second, and so on.
 pub spec fn line_up(villages: [Village], dug: Delta) -> Bool {
-  every at, village in villages { suits(villages, village, dug, at) }
+  every at, village in villages { may_use(villages, village, dug, at) }
 }
 
 // Returns the channel that waters each village, or none for one that's thirsty.
@@ -39,6 +57,14 @@ pub fn water(villages: [Village], dug: Delta) -> List<Size?> {
     }
   }
 
+  // A village that has no old channel never takes another's, even one that's of no use to its
+  // owner.
+  claim every at, village in villages {
+    if village.old_channel is none and result[at] is some(channel) {
+      every other in villages { other.old_channel != dug.words[channel] }
+    }
+  }
+
   // No channel waters two villages.
   claim every later in 0..result.size {
     every earlier in 0..later { result[later] is none or result[earlier] != result[later] }
@@ -47,7 +73,9 @@ pub fn water(villages: [Village], dug: Delta) -> List<Size?> {
   // No village is left thirsty beside a spare channel that suits it.
   claim every at, village in villages {
     every channel in 0..dug.words.size {
-      if result[at] is none and suits(villages, village, dug, channel) { result.has(some(channel)) }
+      if result[at] is none and may_use(villages, village, dug, channel) {
+        result.has(some(channel))
+      }
     }
   }
 

@@ -20,6 +20,11 @@ test "an old channel waters its own village, and no other" {
   expect water(coast, Delta(["car", "dig", "dog"])) == [some(1), none, none]
 }
 
+test "an old channel isn't lent out while its own village can't use it" {
+  coast = [asking(2), asking(4), asking(4, "dog")]
+  expect water(coast, Delta(["car", "cat", "dog"])) == [none, some(0), none]
+}
+
 // The shares are the ones that were asked for, and each old channel has its village's.
 fn is_plainly_won(villages: [Village], dug: Delta) -> Bool {
   asked = villages.map(village => village.wants.denominator).sorted()
