@@ -2,6 +2,7 @@
 import ./coast { Coast }
 import ./delta { Delta }
 import ./lexicon { Word }
+import ./villages
 
 pub type Refusal = not_listed | already_dug | not_dug | old_channel
 
@@ -15,7 +16,12 @@ pub type Attempt {
 
 pub fn Attempt.new(take puzzle: Coast) -> Attempt { Attempt { dug: puzzle.start(), coast: puzzle } }
 
-pub fn Attempt.is_won(self) -> Bool { @coast.is_won_by(@dug) }
+pub fn Attempt.is_won(self) -> Bool {
+  // It's won when every village can have a channel of its own with its share, and not before.
+  claim result == any channels: List<Size?> { villages.serves_all(@coast.villages, @dug, channels) }
+
+  @coast.is_won_by(@dug)
+}
 
 pub fn Attempt.dig(edit self, spelling: Str) {
   claim succeeds == (lexicon.is_listed(spelling) and not (old @dug).has(spelling))

@@ -3,6 +3,8 @@ import ./delta { Delta }
 import ./flow { Share }
 import ./lexicon { Word }
 
+part proofs/villages
+
 // A village that lives on an old channel takes water only from that one, and has it to itself.
 pub data Village { name: Text, wants: Share, old_channel: Word? = none }
 
@@ -97,7 +99,24 @@ fn spare_channel(villages: [Village], village: Village, dug: Delta, taken: [Size
   none
 }
 
+// Whether `channels` gives every village, in order, a channel of its own that it may use.
+pub spec fn serves_all(villages: [Village], dug: Delta, channels: [Size?]) -> Bool {
+  channels.size == villages.size
+    and channels.all_distinct(channel => channel)
+    and every at, village in villages {
+      channels[at] is some(channel) and may_use(villages, village, dug, channel)
+    }
+}
+
 pub fn are_satisfied(villages: [Village], dug: Delta) -> Bool {
+  // They're satisfied exactly when there's some way to share out the channels, whatever the words.
+  claim if result { serves_all(villages, dug, water(villages, dug)) }
+  claim every channels: List<Size?> {
+    if serves_all(villages, dug, channels) { result }
+  } by {
+    none_is_thirsty(villages, dug, channels, water(villages, dug))
+  }
+
   claim result == every source in water(villages, dug) { source is not none }
   claim if line_up(villages, dug) { result }
 
