@@ -13,8 +13,18 @@ pub type Attempt {
 }
   claim every word in @dug.words { lexicon.is_listed(word) }
   claim every word in @hints { @coast.answer.words.has(word) }
+  // Old channels are always dug.
+  claim every village in @coast.villages {
+    if village.old_channel is some(home) { @dug.words.has(home) }
+  }
+  // No move changes the puzzle.
+  claim every method { @coast == old @coast }
 
-pub fn Attempt.new(take puzzle: Coast) -> Attempt { Attempt { dug: puzzle.start(), coast: puzzle } }
+pub fn Attempt.new(take puzzle: Coast) -> Attempt {
+  claim result.coast == puzzle and puzzle.is_untouched(result.dug) and result.hints.is_empty()
+
+  Attempt { dug: puzzle.start(), coast: puzzle }
+}
 
 pub fn Attempt.is_won(self) -> Bool {
   // It's won when every village can have a channel of its own with its share, and not before.
@@ -60,7 +70,11 @@ pub fn Attempt.plan(self, draft: Str) -> Delta? {
   if is_alone or lexicon.find(draft) is not none { @dug.with_channel(word) } else { none }
 }
 
-pub fn Attempt.restart(edit self) { @dug = @coast.start() }
+pub fn Attempt.restart(edit self) {
+  claim @coast.is_untouched(@dug)
+
+  @dug = @coast.start()
+}
 
 // The words of the answer that the player hasn't been told.
 pub fn Attempt.secrets(self) -> List<Word> {

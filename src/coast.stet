@@ -28,6 +28,11 @@ fn village_name(number: Size) -> Text {
 // Makes a village for each of `words`, which asks for the share that its word receives. The words
 // that are also in `old_words` are dug from the start.
 pub fn Coast.new(title: Str, advice: Str, words: [Word], old_words: [Word]) -> Coast {
+  claim every word: Word { result.answer.words.has(word) == words.has(word) }
+  claim every word: Word {
+    villages.is_settled(result.villages, word) == (words.has(word) and old_words.has(word))
+  }
+
   answer = Delta(words.map(word => lexicon.find(word) else panic("{word} isn't listed")))
   first_name = words.sum(word => word.bytes.sum(letter => Int(letter)))
   var settled = List<Village>()
@@ -43,11 +48,19 @@ pub fn Coast.new(title: Str, advice: Str, words: [Word], old_words: [Word]) -> C
 }
 
 pub fn Coast.is_old_channel(self, spelling: Str) -> Bool {
+  claim result == villages.is_settled(@villages, spelling)
+
   villages.is_old_channel(@villages, spelling)
+}
+
+// Whether all of the old channels are dug, and nothing else is.
+pub spec fn Coast.is_untouched(self, dug: Delta) -> Bool {
+  every word: Word { dug.words.has(word) == villages.is_settled(@villages, word) }
 }
 
 // The river as the player finds it.
 pub fn Coast.start(self) -> Delta {
+  claim @is_untouched(result)
   claim flow.is_subset(result.words, @answer.words)
 
   Delta(@answer.words.filter(word => @is_old_channel(word)))

@@ -38,7 +38,11 @@ pub fn Delta.without_channel(self, removed: Str) -> Delta {
 
 pub fn Delta.find(self, spelling: Str) -> Size? { @words.find_where(word => word == spelling) }
 
-pub fn Delta.has(self, spelling: Str) -> Bool { @words.any(word => word == spelling) }
+pub fn Delta.has(self, spelling: Str) -> Bool {
+  claim result == any word in @words { word == spelling }
+
+  @words.any(word => word == spelling)
+}
 
 pub fn Delta.share_of(self, spelling: Str) -> Share? { @shares[try @find(spelling)] }
 
