@@ -19,6 +19,8 @@ pub type Attempt {
   }
   // No move changes the puzzle.
   claim every method { @coast == old @coast }
+  // Hints are kept through every move, even a restart.
+  claim every method except [take_hint] { @hints == old @hints }
 
 pub fn Attempt.new(take puzzle: Coast) -> Attempt {
   claim result.coast == puzzle and puzzle.is_untouched(result.dug) and result.hints.is_empty()
@@ -76,12 +78,38 @@ pub fn Attempt.restart(edit self) {
   @dug = @coast.start()
 }
 
+// Whether the player has been shown this word of the answer.
+spec fn Attempt.knows(self, word: Word) -> Bool {
+  @hints.has(word) or villages.is_settled(@coast.villages, word)
+}
+
 // The words of the answer that the player hasn't been told.
 pub fn Attempt.secrets(self) -> List<Word> {
+  claim every word: Word {
+    result.has(word) == (@coast.answer.words.has(word) and not @knows(word))
+  }
+
   @coast.answer.words.filter(word => not @coast.is_old_channel(word) and not @hints.has(word))
 }
 
 // Gives away one more word of the answer, preferring one that isn't dug already.
 pub fn Attempt.take_hint(edit self) {
+  claim @dug == old @dug
+  claim if every word in @coast.answer.words { (old self).knows(word) } {
+    @hints == old @hints
+  } else {
+    @hints.last() is some(hint) and @hints == old @hints + [hint] and not (old self).knows(hint)
+  }
+
   if @secrets().min_by(word => @dug.has(word)) is some(word) { @hints.push(word) }
+}
+
+// Once the hints have run out, digging just those beside the old channels wins.
+pub proof fn hints_win(attempt: Attempt) {
+  require every word in attempt.coast.answer.words { attempt.knows(word) }
+  require every word: Word { attempt.dug.words.has(word) == attempt.knows(word) }
+
+  claim attempt.is_won()
+
+  coast.can_be_won(attempt.coast, attempt.dug)
 }

@@ -55,6 +55,13 @@ test "hints give an answer away a word at a time" {
   expect screen_after("!!!!", coast: 3).contains("dig just: rain rock sea")
 }
 
+test "a restart keeps the hints, and so does a visit to another coast" {
+  restarted = screen_after("!owl !\x12", coast: 3)
+  expect restarted.contains("dig just: rain rock ?") and restarted == screen_after("!!", coast: 3)
+  expect screen_after("!!\x12!", coast: 3).contains("dig just: rain rock sea")
+  expect screen_after("!{right}!\x12{left}", coast: 3) == screen_after("!", coast: 3)
+}
+
 fn row_with(screen: Str, text: Str) -> Text {
   screen.lines().first_where(row => row.contains(text)) else panic("no {text} in\n{screen}")
 }
