@@ -34,3 +34,29 @@ test "any number gives a coast, and always the same one" (number: CoastNumber) {
   expect_playable(coast_at(number))
   expect coast_at(number) == coast_at(number)
 }
+
+// A coast's title, and each word of its answer with its share. Old channels are in capitals.
+fn chart(number: CoastNumber) -> Text {
+  puzzle = coast_at(number)
+  var text = "{puzzle.title}:"
+  for at, village in puzzle.villages {
+    word = village.old_channel?.upper_ascii() else puzzle.answer.words[at]
+    text.add(" {word} {village.wants}")
+  }
+
+  text
+}
+
+// Each line has a coast's number and its chart. Players come back to a coast by its number, so only
+// change a line if you mean to change their puzzle, as an edit to words.txt does.
+const pinned: [u8] = embed "pinned_coasts.txt"
+
+test "a number gives the coast that it always has" {
+  text = pinned.utf8_lossy()
+  lines = text.lines()
+  expect lines.size == 104
+  for line in lines {
+    number = line.cut(' ').0.to_int() else panic("no number in {line}")
+    expect "{number} {chart(number)}" == line
+  }
+}
