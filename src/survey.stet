@@ -15,7 +15,8 @@ const finest_pleasant_share = 60
 const moods = ["Misty", "Broken", "Silver", "Tangled", "Quiet", "Windy", "Amber", "Far", "Sunken"]
 const places = ["Flats", "Shoals", "Sound", "Marshes", "Reach", "Bight", "Sands", "Lagoon"]
 
-// The same seed always gives the same coast.
+// The same seed always gives the same coast. So this module only draws with `below` and `sample`,
+// whose results are promised to stay the same in later releases of Stet.
 pub fn discover(seed: Int, village_count: VillageCount) -> Coast {
   var rng = random.new(seed)
   drafts = List.filled_by(drafts_per_coast, _ => grow(edit rng, village_count))
@@ -30,7 +31,8 @@ fn grow(edit rng: Rng, size: VillageCount) -> List<Word> {
   while words.size < size {
     parent = words[rng.below(words.size)]
     fork = parent.first_bytes(rng.below(lexicon.max_letters))
-    if rng.choice(new_branches(words, fork)) is some(word) { words.push(word) }
+    branches = new_branches(words, fork)
+    if not branches.is_empty() { words.push(branches[rng.below(branches.size)]) }
   }
 
   words
