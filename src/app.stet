@@ -1,7 +1,8 @@
 // The state of the game, and what the player can do to it. It knows nothing about the screen.
 import ./atlas { CoastNumber }
 import ./attempt { Attempt, Refusal }
-import ./lexicon
+import ./lexicon { Word }
+import ./villages
 
 // What came of the word that was last entered.
 pub type Notice = dug(Text) | filled_in(Text) | refused(Text, Refusal)
@@ -16,6 +17,8 @@ pub type App {
   // The other coasts that the player has visited, as they were left.
   set_aside: Map<CoastNumber, Attempt> = Map(),
 }
+  // Typing, erasing, finishing or picking a word never changes the river or the hints.
+  claim every pub method except [enter_draft, sail, restart, take_hint] { @attempt == old @attempt }
 
 pub fn App.new(number: CoastNumber) -> App {
   App { number, attempt: Attempt(atlas.coast_at(number)) }
@@ -33,6 +36,12 @@ pub fn App.focus(self) -> Text {
 
 // Anything but a letter is ignored.
 pub fn App.type_char(edit self, char: Char) {
+  claim if char is 'a'..='z' | 'A'..='Z' {
+    @draft == "{old @draft}{char.lower_ascii()}"
+  } else {
+    identical(self, old self)
+  }
+
   letter = char.lower_ascii()
   if letter is 'a'..='z' { @set_draft("{@draft}{letter}") }
 }
@@ -48,8 +57,40 @@ pub fn App.complete_draft(edit self) {
   if longer.min_by(word => word.size) is some(word) { @set_draft(word) }
 }
 
+// What the player should be told on entering this word.
+spec fn outcome(before: Attempt, word: Text) -> Notice {
+  if not lexicon.is_listed(word) {
+    :refused(word, :not_listed)
+  } else if villages.is_settled(before.coast.villages, word) {
+    :refused(word, :old_channel)
+  } else if before.dug.has(word) {
+    :filled_in(word)
+  } else {
+    :dug(word)
+  }
+}
+
+// Whether this is `before` with its draft entered. Only that word's channel may have changed, and
+// the notice tells the truth about it.
+pub spec fn App.has_entered(self, before: App) -> Bool {
+  if @number != before.number or @draft != "" { return false }
+  if before.draft == "" {
+    return @attempt == before.attempt and @notice == before.notice
+  }
+
+  notice = outcome(before.attempt, before.draft)
+  (was, now) = (before.attempt.dug.words, @attempt.dug.words)
+  @notice == notice and @attempt.hints == before.attempt.hints and match notice {
+    :dug(added) => every word: Word { now.has(word) == (was.has(word) or word == added) }
+    :filled_in(gone) => every word: Word { now.has(word) == (was.has(word) and word != gone) }
+    :refused(_, _) => @attempt == before.attempt
+  }
+}
+
 // Digs the draft, or fills it in if it's dug already.
 pub fn App.enter_draft(edit self) {
+  claim @has_entered(old self)
+
   if @draft.is_empty() { return }
   word = @draft
   notice = @toggle(word) catch refusal { Notice.refused(word, refusal) }
