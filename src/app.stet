@@ -17,10 +17,19 @@ pub type App {
   // The other coasts that the player has visited, as they were left.
   set_aside: Map<CoastNumber, Attempt> = Map(),
 }
+  // Work is never shown or kept under another coast's number.
+  claim @attempt.coast == atlas.coast_at(@number)
+  claim every number, attempt in @set_aside { attempt.coast == atlas.coast_at(number) }
+  // Nothing that's done on one coast touches another.
+  claim every method except [sail] {
+    @number == old @number and identical(@set_aside, old @set_aside)
+  }
   // Typing, erasing, finishing or picking a word never changes the river or the hints.
   claim every pub method except [enter_draft, sail, restart, take_hint] { @attempt == old @attempt }
 
 pub fn App.new(number: CoastNumber) -> App {
+  claim result.number == number and result.attempt.is_fresh() and result.set_aside.is_empty()
+
   App { number, attempt: Attempt(atlas.coast_at(number)) }
 }
 
@@ -113,8 +122,23 @@ pub table Direction | step: Int {
   next              | 1
 }
 
+// Whether the draft has moved from `before`'s channel to the one beside it. From the last channel
+// in that direction, or from no channel, it goes to the first.
+pub spec fn App.has_picked(self, before: App, direction: Direction) -> Bool {
+  dug = before.attempt.dug.words
+  words = if direction is :next { dug } else { dug.reversed() }
+  if words.is_empty() { return @draft == before.draft }
+  if words.find_where(word => word == before.draft) is some(at) and at + 1 < words.size {
+    @draft == words[at + 1]
+  } else {
+    @draft == words[0]
+  }
+}
+
 // Puts a neighboring channel's word in the draft, going round at the ends.
 pub fn App.pick_channel(edit self, direction: Direction) {
+  claim @has_picked(old self, direction)
+
   words = @attempt.dug.words
   if words.is_empty() { return }
   channel = match @attempt.dug.find(@draft) {
@@ -125,7 +149,27 @@ pub fn App.pick_channel(edit self, direction: Direction) {
   @set_draft(words[channel])
 }
 
+// The player's work on a coast, or none if they haven't been there.
+spec fn App.work_on(self, number: CoastNumber) -> Attempt? {
+  if number == @number { @attempt } else { @set_aside.get(number) }
+}
+
+// Whether this is `before` moved to the neighboring coast, if there is one. All of the player's
+// work is as they left it, and a coast that's new to them is fresh.
+pub spec fn App.has_sailed(self, before: App, direction: Direction) -> Bool {
+  neighbor = if direction is :next { before.number + 1 } else { before.number - 1 }
+  if not 1 <= neighbor <= Int.max_value() { return identical(self, before) }
+  @number == neighbor and @draft == "" and every number: CoastNumber {
+    match before.work_on(number) {
+      some(left) => @work_on(number) == left
+      none => if number == neighbor { @attempt.is_fresh() } else { @work_on(number) is none }
+    }
+  }
+}
+
 pub fn App.sail(edit self, direction: Direction) {
+  claim @has_sailed(old self, direction)
+
   neighbor = @number.checked_add(direction.step) else return
   destination = CoastNumber.of(neighbor) else return
   resumed = @set_aside.swap_remove(destination) else Attempt(atlas.coast_at(destination))
@@ -134,7 +178,16 @@ pub fn App.sail(edit self, direction: Direction) {
   @set_draft("")
 }
 
+// Whether this is `before` with just its old channels, and with the hints that it had.
+pub spec fn App.has_restarted(self, before: App) -> Bool {
+  @attempt.coast.is_untouched(@attempt.dug)
+    and @attempt.hints == before.attempt.hints
+    and @draft == ""
+}
+
 pub fn App.restart(edit self) {
+  claim @has_restarted(old self)
+
   @attempt.restart()
   @set_draft("")
 }

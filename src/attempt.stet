@@ -22,8 +22,10 @@ pub type Attempt {
   // Hints are kept through every move, even a restart.
   claim every method except [take_hint] { @hints == old @hints }
 
+pub spec fn Attempt.is_fresh(self) -> Bool { @coast.is_untouched(@dug) and @hints.is_empty() }
+
 pub fn Attempt.new(take puzzle: Coast) -> Attempt {
-  claim result.coast == puzzle and puzzle.is_untouched(result.dug) and result.hints.is_empty()
+  claim result.coast == puzzle and result.is_fresh()
 
   Attempt { dug: puzzle.start(), coast: puzzle }
 }
