@@ -33,6 +33,11 @@ pub fn App.new(number: CoastNumber) -> App {
   App { number, attempt: Attempt(atlas.coast_at(number)) }
 }
 
+// Whether nothing has changed since `before`, except that the help may have opened or closed.
+pub spec fn App.is_paused_at(self, before: App) -> Bool {
+  identical(self, App { ..before, shows_help: @shows_help })
+}
+
 pub fn App.set_draft(edit self, take draft: Text) {
   @draft = draft
   @notice = none
@@ -180,7 +185,8 @@ pub fn App.sail(edit self, direction: Direction) {
 
 // Whether this is `before` with just its old channels, and with the hints that it had.
 pub spec fn App.has_restarted(self, before: App) -> Bool {
-  @attempt.coast.is_untouched(@attempt.dug)
+  @number == before.number
+    and @attempt.coast.is_untouched(@attempt.dug)
     and @attempt.hints == before.attempt.hints
     and @draft == ""
 }

@@ -29,7 +29,29 @@ pub fn show(edit game: App) {
   ui.intercept_keys(event => handle_key(edit game, event))
 }
 
+// What the keys that dig, pick, sail and restart have to do, while the help is closed.
+spec fn obeys(event: tui.Event, before: App, after: App) -> Bool {
+  match event {
+    :key(:enter, _) => if before.draft == "" and before.attempt.is_won() {
+      after.has_sailed(before, :next)
+    } else {
+      after.has_entered(before)
+    }
+    :key(:char(' '), :plain) => after.has_entered(before)
+    :key(:left, _) => after.has_sailed(before, :previous)
+    :key(:right, _) => after.has_sailed(before, :next)
+    :key(:up, _) => after.has_picked(before, :previous) and after.attempt == before.attempt
+    :key(:down, _) => after.has_picked(before, :next) and after.attempt == before.attempt
+    :key(:char('r'), :ctrl) => after.has_restarted(before)
+    // No other key changes the river.
+    else => after.number == before.number and after.attempt.dug == before.attempt.dug
+  }
+}
+
 fn handle_key(edit game: App, event: tui.Event) -> Bool {
+  claim if old game.shows_help { game.is_paused_at(old game) } else { obeys(event, old game, game) }
+  claim if event is :paste(_) { identical(game, old game) }
+
   match event {
     :key(:char('q'), :ctrl) => ui.quit()
     :key(:escape | :enter | :char(_), :plain) if game.shows_help => game.shows_help = false
