@@ -28,6 +28,15 @@ test "the draft takes letters in either case, and can be erased" {
   expect not screen_after("cat\x1b").contains("> cat")
 }
 
+fn pasted(text: Str) -> Text { "\x1b[200~{text}\x1b[201~" }
+
+test "pasted text is ignored, and the keys after it aren't" {
+  before = each("", "ca", "car cat dog ", "?")
+  paste = pasted(each("t", "owl\r", "\r", "!", "\x12", right))
+  expect screen_after(before + paste) == screen_after(before)
+  expect screen_after(before + paste + "be") == screen_after(before + "be")
+}
+
 test "refusals are explained" {
   expect screen_after("planet\r").contains("“planet” isn't in the list")
   expect screen_after("river\r", coast: 3).contains("“river” is an old channel")

@@ -27,6 +27,9 @@ fn main() {
   terminal = Exec.stream(child, :input) else panic("it has no terminal")
   var screen = tui.Pane.new(80, 24, 0)
   wait_for(terminal, edit screen, "Coast 1: Headwaters")
+
+  // The terminal only marks a paste if the program has asked it to. An owl would spoil the win.
+  terminal.add(screen.encode_event(:paste("owl "), 0, 0))
   terminal.add("car\rcat\rdog\r".bytes)
   wait_for(terminal, edit screen, "Every village has its share")
 
