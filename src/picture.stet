@@ -52,7 +52,10 @@ pub fn draw(edit frame: Frame, current: Attempt, focus: Str, beat: Int) {
   require frame.columns >= min_columns, frame.rows >= min_rows
 
   river = current.plan(focus) else current.dug
-  layout = Layout(river, frame.rows, river.find(focus) else 0)
+
+  // A draft that has no channel yet is followed along the one that it shares most letters with.
+  nearest = river.words.find_max_by(word => word.bytes.common_prefix(focus.bytes).size)
+  layout = Layout(river, frame.rows, nearest else 0)
   picture = Picture {
     dug: current.dug,
     river,

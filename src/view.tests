@@ -87,13 +87,19 @@ test "a thirsty village waits at its old channel" {
   expect row.contains("♜") and row.contains("wants 1/6")
 }
 
+const crowd = "ant cow dog eel fox gnu hen imp jay koi owl pig ram yak zoo "
+
 test "a crowded map follows the chosen channel, and still shows every village" {
-  crowd = "ant cow dog eel fox gnu hen imp jay koi owl pig ram yak zoo "
   bottom = screen_after(crowd, coast: 10)
   expect bottom.contains("zoo   1/17") and not bottom.contains("ant   1/17")
   expect bottom.count(" wants ") == 9 and row_with(bottom, " more ").contains("↑")
   top = screen_after(crowd + down, coast: 10)
   expect top.contains("ant   1/17") and row_with(top, " more ").contains("↓")
+}
+
+test "a crowded map follows a word at every letter, and through a slip" {
+  expect screen_after(crowd + each("z", "zo", "zoo", "zoom", "zon", "zonq")).contains("zoo   1/15")
+  expect screen_after(crowd + each("a", "an", "anq", "\x1b")).contains("ant   1/15")
 }
 
 test "a window of any size shows all of the villages, or asks for room" {
