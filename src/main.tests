@@ -19,6 +19,12 @@ test "Ctrl-Q quits, and the terminal is put back" {
   expect Stdout.out.contains("Headwaters") and Stdout.out.contains("start with --coast 2")
 }
 
+test "quitting on the first coast doesn't say how to come back" {
+  run_as_written()
+  Stdin.after(1s, "\x11")
+  expect main() == 0 and not Stdout.out.contains("--coast")
+}
+
 test "Ctrl-C isn't a success" {
   run_as_written()
   Stdin.after(1s, "\x03")

@@ -19,6 +19,14 @@ test "the first coast is won by car, cat and dog, and Enter then sails on" {
   expect screen_after("car\rdog\rcat\r\r").contains("Coast 2: Three Ways")
 }
 
+test "a won coast is only left by Enter with nothing typed, and more digging undoes the win" {
+  won = "sea sun owl "
+  expect screen_after(won + " ") == screen_after(won)
+  expect screen_after(won + "\r" + left).contains("Every village has its share")
+  spoiled = screen_after(won + "elk\r\r")
+  expect spoiled.contains("Coast 1:") and not spoiled.contains("Every village has its share")
+}
+
 test "the order of typing leaves no mark on the screen" {
   expect screen_after("car cat dog \x1b") == screen_after("dog owl cat car owl \x1b")
 }
@@ -82,6 +90,41 @@ test "each mouth shows its share, and the village that it waters" {
   expect row_with(screen, "dog   1/2").contains("has 1/2 ✓")
 }
 
+// Counts the different continuations of each of the word's beginnings.
+fn plain_denominator(words: [Text], word: Str) -> Int {
+  var denominator = 1
+  for size in 0..=word.size {
+    sharing = words.filter(other => other.starts_with(word.first_bytes(size)))
+    denominator *= Set.of(sharing.map(other => other.get(size))).size
+  }
+
+  denominator
+}
+
+// On coast 4, the old channels sea and set want a quarter and a half, and one more village a
+// quarter.
+test "for every choice from a few words, the screen has the true shares, ticks and verdict" {
+  chosen = ["seal", "seat", "see", "setup", "sun", "owl"].filter(_ => each(false, true))
+  words: List<Text> = ["sea", "set"] + chosen.map(word => "{word}")
+  screen = screen_after(chosen.join(" ") + " ", coast: 4)
+  spaced = screen.replace("\n", " ")  // A label may end its row.
+  for word in words {
+    expect spaced.contains("{word.pad_end(5)} 1/{plain_denominator(words, word)} ")
+  }
+
+  watered = [
+    plain_denominator(words, "sea") == 4,
+    plain_denominator(words, "set") == 2,
+    chosen.any(word => plain_denominator(words, word) == 4),
+  ]
+
+  ticks = watered.count(is_watered => is_watered)
+  expect row_with(screen, "sea   1/").contains("✓") == watered[0]
+  expect row_with(screen, "set   1/").contains("✓") == watered[1]
+  expect row_with(screen, "Asked").count("✓") == ticks and screen.count(" wants ") == 3 - ticks
+  expect screen.contains("Every village has its share") == (ticks == 3)
+}
+
 test "a thirsty village waits at its old channel" {
   row = row_with(screen_after("", coast: 3), "river all")
   expect row.contains("♜") and row.contains("wants 1/6")
@@ -106,6 +149,7 @@ test "a window of any size shows all of the villages, or asks for room" {
   size = (each(40, 63, 64, 65, 80, 250), each(8..26))
   screen = screen_after("bay gull ", coast: 10, size: size)
   expect (screen.count("⌂") + screen.count("♜") == 9) != screen.contains("Enlarge the window")
+  expect screen.contains("Enlarge the window") == (size.0 < 64 or size.1 < 16)
 }
 
 test "a tiny window does no harm" {
