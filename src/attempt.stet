@@ -68,10 +68,20 @@ pub fn Attempt.fill_in(edit self, spelling: Str) {
 // Returns the river as it would be with this draft dug. An unfinished word has a plan too, once it
 // has left the other channels, since its remaining letters can't change any share.
 pub fn Attempt.plan(self, draft: Str) -> Delta? {
+  // A word that can be dug always has a plan, with the same channels that digging it gives.
+  claim if lexicon.find(draft) is not none and not @dug.has(draft) { result is not none }
+  claim if result is some(planned) {
+    every other: Word {
+      planned.words.has(other) == (@dug.words.has(other) or other == draft)
+    }
+  }
+
   word = try Word.of(draft)
-  if @dug.has(draft) or lexicon.starting_with(draft).is_empty() { return none }
+  if @dug.has(draft) { return none }
   is_alone = not @dug.words.any(other => other.starts_with(draft))
-  if is_alone or lexicon.find(draft) is not none { @dug.with_channel(word) } else { none }
+  has_course =
+    lexicon.find(draft) is not none or (is_alone and not lexicon.starting_with(draft).is_empty())
+  if has_course { @dug.with_channel(word) } else { none }
 }
 
 pub fn Attempt.restart(edit self) {
