@@ -54,3 +54,12 @@ pub proof fn same_words_same_delta(a: Delta, b: Delta) {
 
   same_members_sorted(a.words, b.words, (x, y) => x < y)
 }
+
+// Over any common denominator, a delta's shares add up to the whole river.
+pub proof fn no_water_is_lost(dug: Delta, whole: Size) {
+  require not dug.words.is_empty(), every share in dug.shares { whole % share.denominator == 0 }
+
+  claim dug.shares.sum(share => whole / share.denominator) == whole
+
+  flow.divided_shares_make_the_whole(dug.words, dug.shares, whole)
+}

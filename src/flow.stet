@@ -110,6 +110,18 @@ pub proof fn shares_make_the_whole(words: [Word], whole: Int, numerator: fn(Word
   water_is_kept(words, 0, whole, numerator)
 }
 
+// The same, for a list of shares.
+pub proof fn divided_shares_make_the_whole(words: [Word], shares: [Share], whole: Size) {
+  require words.size > 0, has_no_repeats(words), shares.size == words.size
+  require every at, word in words { receives(words, word, shares[at]) }
+  require every share in shares { whole % share.denominator == 0 }
+  claim shares.sum(share => whole / share.denominator) == whole
+
+  shares_make_the_whole(words, whole, word => numerator_over(whole, words, word))
+  prove words.map(word => numerator_over(whole, words, word))
+    == shares.map(share => whole / share.denominator)
+}
+
 // A word's share depends on which words are dug, and not on their order.
 pub proof fn order_is_ignored(first: [Word], second: [Word], word: Word) {
   require is_subset(first, second), is_subset(second, first), first.has(word)

@@ -106,3 +106,9 @@ proof fn split_off_branch(words: [Word], depth: Int, way: Int, amount: fn(Word) 
     == words.filter(word => way_at(word, depth) < way).sum(amount)
       + branch(words, depth, way).sum(amount)
 }
+
+// It's opaque so that the induction doesn't have to reason about division.
+spec fn numerator_over(whole: Int, words: [Word], word: Word) -> Int {
+  opaque
+  whole / max(parts(words, word, 0), 1)
+}
