@@ -118,8 +118,6 @@ pub proof fn divided_shares_make_the_whole(words: [Word], shares: [Share], whole
   claim shares.sum(share => whole / share.denominator) == whole
 
   shares_make_the_whole(words, whole, word => numerator_over(whole, words, word))
-  prove words.map(word => numerator_over(whole, words, word))
-    == shares.map(share => whole / share.denominator)
 }
 
 // A word's share depends on which words are dug, and not on their order.
