@@ -159,6 +159,17 @@ spec fn App.work_on(self, number: CoastNumber) -> Attempt? {
   if number == @number { @attempt } else { @set_aside.get(number) }
 }
 
+// Whether the coast that `before` was on still has its hints, and the others are as they were left.
+pub spec fn App.keeps_work_of(self, before: App) -> Bool {
+  every number: CoastNumber {
+    if number == before.number {
+      @work_on(number) is some(work) and before.attempt.hints.is_prefix_of(work.hints)
+    } else {
+      before.work_on(number) is none or @work_on(number) == before.work_on(number)
+    }
+  }
+}
+
 // Whether this is `before` moved to the neighboring coast, if there is one. All of the player's
 // work is as they left it, and a coast that's new to them is fresh.
 pub spec fn App.has_sailed(self, before: App, direction: Direction) -> Bool {

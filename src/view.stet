@@ -50,6 +50,7 @@ spec fn obeys(event: tui.Event, before: App, after: App) -> Bool {
 
 fn handle_key(edit game: App, event: tui.Event) -> Bool {
   claim if old game.shows_help { game.is_paused_at(old game) } else { obeys(event, old game, game) }
+  claim game.keeps_work_of(old game)
   claim if event is :paste(_) { identical(game, old game) }
 
   match event {
