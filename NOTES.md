@@ -13,6 +13,7 @@
 5. Every coast can be won, with words from the list.
 6. I win when every village has a channel of its own with exactly its share, and not before.
 7. I can dig any listed word, and nothing else. A refused move changes nothing.
+8. Old channels are dug when a coast starts or restarts, stay dug, and water only their own villages.
 
 ## Other rules that a player would notice
 - With no channel dug, the river stops at its source and nobody has a share.
@@ -21,5 +22,6 @@
 - A coast stays as it was left until the program ends. Quitting after the first prints how to come back.
 - On a won coast, Enter with nothing typed goes to the next. Digging more there undoes the win.
 - Hints all come from one answer, which may not include the player's words. They're free, and a restart keeps them.
+- Entering a word clears the draft, even if the word is refused.
 - Capitals count as small letters. Other characters, and pasted text, are ignored.
 - The map scrolls to follow the word that's being typed or picked. Below 64 by 16, it asks for a larger window.

@@ -28,15 +28,35 @@ It looks best in 256 colors, in a window of at least 80 by 24.
 A village marked ⌂ moves to any channel that has its share. One marked ♜ lives on an old channel, which you can't fill in, so you have to branch off that word in just the right places.
 
 ## What's proved
+The water:
 - Each channel's share is what equal division at every fork gives it, and the shares of one or more channels add up to exactly the whole river.
 - The same words give the same shares, in whatever order they were dug.
 - A new word never gives an older one more water, and never leaves it dry.
-- Every coast's demands are the shares of a set of listed words, which includes its old channels, and having just those words dug wins it. That they're listed is checked each time a coast is made.
-- A coast is won only when every village has exactly its share, from a channel of its own, and from its old channel if it has one.
-- Any listed word that isn't dug can be dug, and no other. A refused move changes nothing.
+
+The puzzles:
+- Whatever words you chose, a coast is won exactly when every village can have a channel of its own with exactly its share. A ♜ village takes only its old channel, and a ⌂ village never takes an old one.
+- Every coast's demands are the shares of a set of words, which includes its old channels, and having just those words dug wins it.
+- A coast starts, and restarts, with just its old channels dug, and no move fills one in.
+- Each hint is a new word of the answer, and no move takes one back, not even a restart. When they run out, having just them and the old channels dug wins.
+- A listed word that isn't dug always has a preview, with the channels and shares that digging it gives.
+
+The keys:
+- Enter or Space digs any listed word that isn't dug, fills in any dug one that isn't old, and refuses the rest with the right reason. No other channel comes or goes, and a refusal leaves the river and the hints as they were.
+- With nothing typed, Enter goes to the next coast if this one is won, and otherwise stays.
+- ↑ and ↓ go round the dug channels in alphabetical order. ← and → go to the neighboring coast, if there is one. Every coast is kept as it was left, under its own number.
+- Ctrl-R restarts this coast alone. No other key changes the river. While the help is open, no key changes the coast, the river or the draft. A paste changes nothing.
+
+The proofs start from a key or a paste that's been decoded, and stop at the state of the game, before it's drawn. They're about calls that return, so they don't rule out a panic or an endless loop, and those about the keys assume that making a coast succeeds.
+
+## What's checked as it runs
+That a coast's answer has only listed words is checked each time a coast is made.
 
 ## What's only tested
-That every other right answer wins too, that making a coast always succeeds, that the hints add up to an answer, and that a draft's preview matches what digging it does. So are the keys, and all that's drawn on the screen.
+- That making a coast succeeds, and how many villages and old channels an invented one has.
+- That a number gives the same puzzle from one version to the next. src/pinned_coasts.txt has the title, answer, shares and old channels of the first 100 coasts and of four distant ones.
+- That the preview of an unfinished word has the shares that it will have when it's finished.
+- What the letter keys, Backspace, Esc and Tab do to the draft, that ! takes a hint and which word it picks, opening and closing the help, quitting and `--coast`.
+- Reading keys and pastes from the terminal, and all that's drawn on the screen.
 
 ## The code
 | In src/ | What it has |
@@ -48,3 +68,4 @@ That every other right answer wins too, that making a coast always succeeds, tha
 | attempt, app | The player's moves, and the state of the game |
 | main, view, help | The terminal, the screen and its keys |
 | picture, layout, riverbed, scenery | The map |
+| proofs/ | The lemmas behind the claims of flow and villages |
