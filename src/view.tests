@@ -36,6 +36,11 @@ test "the draft takes letters in either case, and can be erased" {
   expect not screen_after("cat\x1b").contains("> cat")
 }
 
+test "Backspace may arrive as Ctrl-H, and Enter as a line feed" {
+  expect screen_after("catx\x08").contains("> cat ")
+  expect screen_after("car\ncat\ndog\n").contains("Every village has its share")
+}
+
 fn pasted(text: Str) -> Text { "\x1b[200~{text}\x1b[201~" }
 
 test "pasted text is ignored, and the keys after it aren't" {
