@@ -41,6 +41,22 @@ test "Backspace may arrive as Ctrl-H, and Enter as a line feed" {
   expect screen_after("car\ncat\ndog\n").contains("Every village has its share")
 }
 
+// Each key that terminals send in two ways.
+const encodings: List<(Text, Text)> = [
+  ("\r", "\n"),
+  ("\x7f", "\x08"),
+  (up, "\x1bOA"),
+  (down, "\x1bOB"),
+  (right, "\x1bOC"),
+  (left, "\x1bOD"),
+]
+
+test "a key does the same however the terminal sends it" {
+  before = each("", "re", "red", "red red", "red run owl ", "red?")
+  (usual, other) = each(encodings)
+  expect screen_after(before + other, coast: 3) == screen_after(before + usual, coast: 3)
+}
+
 fn pasted(text: Str) -> Text { "\x1b[200~{text}\x1b[201~" }
 
 test "pasted text is ignored, and the keys after it aren't" {
