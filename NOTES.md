@@ -24,4 +24,5 @@
 - Hints all come from one answer, which may not include the player's words. They're free, and a restart keeps them.
 - Entering a word clears the draft, even if the word is refused.
 - Capitals count as small letters. Other characters, and pasted text, are ignored.
+- Ctrl-H counts as Backspace, and Ctrl-J as Enter.
 - The map scrolls to follow the word that's being typed or picked. Below 64 by 16, it asks for a larger window.

@@ -26,7 +26,17 @@ pub fn show(edit game: App) {
   word_list(game.draft)
   key_line()
   if game.shows_help { help.show() }
-  ui.intercept_keys(event => handle_key(edit game, event))
+  ui.intercept_keys(event => handle_key(edit game, usual_form(event)))
+}
+
+// Some terminals send Ctrl-H for Backspace, and an Enter that's typed while the program starts
+// arrives as Ctrl-J.
+fn usual_form(event: tui.Event) -> tui.Event {
+  match event {
+    :key(:char('h'), :ctrl) => :key(:backspace, :plain)
+    :key(:char('j'), :ctrl) => :key(:enter, :plain)
+    else => event
+  }
 }
 
 // What the keys that dig, pick, sail and restart have to do, while the help is closed.
