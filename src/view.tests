@@ -166,6 +166,11 @@ test "a crowded map follows a word at every letter, and through a slip" {
   expect screen_after(crowd + each("a", "an", "anq", "\x1b")).contains("ant   1/15")
 }
 
+test "a crowded map stays put when a word is filled in, refused or leads nowhere" {
+  keys = each(up + "\r", "zonq\r", "vx")
+  expect screen_after(crowd + keys).contains("yak   1/")
+}
+
 test "a window of any size shows all of the villages, or asks for room" {
   size = (each(40, 63, 64, 65, 80, 250), each(8..26))
   screen = screen_after("bay gull ", coast: 10, size: size)
