@@ -1,3 +1,5 @@
+import random
+
 const up = "\x1b[A"
 const down = "\x1b[B"
 const right = "\x1b[C"
@@ -169,6 +171,18 @@ test "a crowded map follows a word at every letter, and through a slip" {
 test "a crowded map stays put when a word is filled in, refused or leads nowhere" {
   keys = each(up + "\r", "zonq\r", "vx")
   expect screen_after(crowd + keys).contains("yak   1/")
+}
+
+test "a word's neighbors are in sight as it's typed, and once it's entered" (seed: u32) {
+  var rng = random.new(seed)
+  dug = rng.sample(lexicon.listed, 12).sorted()
+  word = if rng.chance(0.5) { rng.sample(dug, 1)[0] } else { rng.sample(lexicon.listed, 1)[0] }
+  typed = word.first_bytes(rng.between(1, 5)) + "x".repeat(rng.below(2))
+  screen = screen_after("{dug.join(" ")} {typed}" + "\r".repeat(rng.below(2)), size: (64, 16))
+  neighbors = [dug.last_where(other => other < typed), dug.first_where(other => other > typed)]
+  for neighbor in neighbors {
+    if neighbor is some(other) { expect screen.contains("{other.pad_end(5)} 1/") }
+  }
 }
 
 test "a window of any size shows all of the villages, or asks for room" {
