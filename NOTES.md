@@ -25,4 +25,4 @@
 - Entering a word clears the draft, even if the word is refused.
 - Capitals count as small letters. Other characters, and pasted text, are ignored.
 - Ctrl-H counts as Backspace, and Ctrl-J as Enter.
-- The map scrolls to follow the word that's being typed or picked. Below 64 by 16, it asks for a larger window.
+- The map scrolls to follow the word that's being typed or picked, and stays there once it's entered. Below 64 by 16, it asks for a larger window.

@@ -43,9 +43,12 @@ pub fn App.set_draft(edit self, take draft: Text) {
   @notice = none
 }
 
-// The word that the player is working on, which the map keeps in sight.
+// The word that the player is typing or has just entered, whose place the map keeps in sight.
 pub fn App.focus(self) -> Text {
-  if @notice is some(:dug(word)) { word } else { @draft }
+  match @notice {
+    some(:dug(word) | :filled_in(word) | :refused(word, _)) => word
+    none => @draft
+  }
 }
 
 // Anything but a letter is ignored.

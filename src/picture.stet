@@ -47,15 +47,13 @@ data Picture {
   beat: Int,
 }
 
-// `focus` is the word that the player is working on. It's lit, or planned if it isn't dug.
-pub fn draw(edit frame: Frame, current: Attempt, focus: Str, beat: Int) {
+// `draft` is planned, if it can be. `focus` is lit as far as the river follows it, and its place
+// among the channels is kept in sight.
+pub fn draw(edit frame: Frame, current: Attempt, draft: Str, focus: Str, beat: Int) {
   require frame.columns >= min_columns, frame.rows >= min_rows
 
-  river = current.plan(focus) else current.dug
-
-  // A draft that has no channel yet is followed along the one that it shares most letters with.
-  nearest = river.words.find_max_by(word => word.bytes.common_prefix(focus.bytes).size)
-  layout = Layout(river, frame.rows, nearest else 0)
+  river = current.plan(draft) else current.dug
+  layout = Layout(river, frame.rows, river.words.partition_point(word => word < focus))
   picture = Picture {
     dug: current.dug,
     river,

@@ -131,7 +131,7 @@ fn river_map(game: App) {
     if frame.columns < picture.min_columns or frame.rows < picture.min_rows {
       frame.put(1, frame.rows / 2, "Enlarge the window to see the map.", bad)
     } else {
-      picture.draw(edit frame, game.attempt, game.focus(), beat)
+      picture.draw(edit frame, game.attempt, game.draft, game.focus(), beat)
     }
   })
 }
