@@ -185,6 +185,13 @@ test "a word's neighbors are in sight as it's typed, and once it's entered" (see
   }
 }
 
+// Oakford lives on brine, which has scrolled off the top.
+test "a village doesn't seem to live on another's channel" {
+  screen = screen_after("bay brink gull wade wave weir ", coast: 10, size: (80, 16))
+  expect row_with(screen, "Oakford").contains("♜↑")
+  expect row_with(screen_after(crowd, coast: 10, size: (80, 16)), "zoo   1/17").contains("♜↑")
+}
+
 test "a window of any size shows all of the villages, or asks for room" {
   size = (each(40, 63, 64, 65, 80, 250), each(8..26))
   screen = screen_after("bay gull ", coast: 10, size: size)
