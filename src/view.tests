@@ -5,12 +5,16 @@ const down = "\x1b[B"
 const right = "\x1b[C"
 const left = "\x1b[D"
 
-// Returns the text on the screen after these keys are typed.
-fn screen_after(keys: Str, coast: Int = 1, size: (Int, Int) = (80, 24)) -> Text {
+// Returns the game, and the text on the screen, after these keys are typed.
+fn play(keys: Str, coast: Int, size: (Int, Int)) -> (App, Text) {
   var game = App(coast), session = ui.Session.new(size)
   session.send_keys(keys, uses_alt: false)
   frame = session.render((edit provider) => with ui.View = edit provider { show(edit game) })
-  frame.text()
+  (game, frame.text())
+}
+
+fn screen_after(keys: Str, coast: Int = 1, size: (Int, Int) = (80, 24)) -> Text {
+  play(keys, coast, size).1
 }
 
 test "the first coast is won by car, cat and dog, and Enter then sails on" {
@@ -190,6 +194,28 @@ test "a village doesn't seem to live on another's channel" {
   screen = screen_after("bay brink gull wade wave weir ", coast: 10, size: (80, 16))
   expect row_with(screen, "Oakford").contains("♜↑")
   expect row_with(screen_after(crowd, coast: 10, size: (80, 16)), "zoo   1/17").contains("♜↑")
+}
+
+test "a village stands at its channel, or points the way to it" (seed: u32) {
+  var rng = random.new(seed)
+  number = rng.between(1, 30)
+  words = rng.sample(App(number).attempt.coast.answer.words, rng.between(5, 9))
+  extra = rng.sample(lexicon.listed, rng.below(3))  // The last is only planned.
+  (game, screen) = play("{words.join(" ")} {extra.join(" ")}", number, (80, rng.between(16, 24)))
+
+  (coast, dug) = (game.attempt.coast, game.attempt.dug)
+  in_sight = dug.words.filter(word => screen.contains("{word.pad_end(5)} 1/"))
+  for at, source in villages.water(coast.villages, dug) {
+    village = coast.villages[at]
+    row = row_with(screen, village.name)
+    home = source.map(channel => dug.words[channel]) else village.old_channel
+    if home is some(word) and not in_sight.has(word) {
+      expect row.contains("{if word < in_sight[0] { "↑" } else { "↓" }} {village.name}")
+    } else {
+      expect row.contains("  {village.name}")
+      if home is some(word) { expect row.contains("{word.pad_end(5)} 1/") }
+    }
+  }
 }
 
 test "a window of any size shows all of the villages, or asks for room" {
