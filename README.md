@@ -25,7 +25,7 @@ It looks best in 256 colors, in a window of at least 80 by 24.
 | ? | Show the help |
 | Ctrl-R, Ctrl-Q | Restart this coast, quit |
 
-A village marked ⌂ moves to any channel that has its share. One marked ♜ lives on an old channel, which you can't fill in, so you have to branch off that word in just the right places.
+A village marked ⌂ moves to any channel that has its share. One marked ♜ lives on an old channel, which you can't fill in, so you have to branch off that word in just the right places. If a village's channel has scrolled out of sight, an arrow points the way, as in ♜↑.
 
 ## What's proved
 The water:

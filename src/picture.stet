@@ -179,15 +179,23 @@ fn Picture.draw_villages(self, edit frame: Frame, current: Attempt) {
   // The villages' own order would hint at the answer.
   sites.sort_by(site => site.village.wants.denominator)
   for at, row in @layout.village_rows(sites.map(site => site.home), frame.rows) {
-    sites[at].draw(edit frame, @columns.shore, row)
+    site = sites[at]
+    site.draw(edit frame, @columns.shore, row, @arrow_to(site.home, row))
   }
 }
 
-fn Site.draw(self, edit frame: Frame, column: Int, row: Int) {
+// A village whose channel is out of sight may stand at another's mouth, so it points to its own.
+fn Picture.arrow_to(self, home: Size?, row: Int) -> Char {
+  channel = home else return ' '
+  mouth = @layout.mouth_rows[channel]
+  if mouth < row { '↑' } else if mouth > row { '↓' } else { ' ' }
+}
+
+fn Site.draw(self, edit frame: Frame, column: Int, row: Int, arrow: Char) {
   sign = if @village.old_channel is none { "⌂" } else { "♜" }
   status = if @is_watered { "has {@village.wants} ✓" } else { "wants {@village.wants}" }
   color = if @is_watered { watered } else { thirsty }
-  frame.put(column, row, " {sign} ", Style { color: black, background: color })
+  frame.put(column, row, " {sign}{arrow}", Style { color: black, background: color })
   frame.append(" {@village.name} {status} ", Style { color, background: scenery.water, bold: true })
 }
 
