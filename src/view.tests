@@ -225,6 +225,12 @@ test "a window of any size shows all of the villages, or asks for room" {
   expect screen.contains("Enlarge the window") == (size.0 < 64 or size.1 < 16)
 }
 
+test "the narrowest window shows all that's asked, and how to quit" {
+  screen = screen_after("", coast: 10, size: (64, 16))
+  expect row_with(screen, "Asked").count("1/24") == 2
+  expect screen.contains("Ctrl-Q quit")
+}
+
 test "a tiny window does no harm" {
   expect screen_after("cat d", size: (each(0..3), each(0..3))) succeeds
 }
