@@ -1,7 +1,7 @@
 // The page that explains the game.
 import extra/term_ui as ui
 
-const rules = """
+pub const rules = """
   Each word you type becomes a channel to the sea. Channels run together
   until their spellings differ, and water divides equally at each fork.
 

@@ -231,6 +231,25 @@ test "the narrowest window shows all that's asked, and how to quit" {
   expect screen.contains("Ctrl-Q quit")
 }
 
+// A line that doesn't fit ends in an ellipsis.
+test "nothing is cut off from the start of a coast to its win" {
+  number = each(1..=25)
+  coast = App(number).attempt.coast
+  winning = coast.answer.words.join(" ") + " "
+  keys = each("", "!".repeat(9), "planets\r", down, down + "\r", winning)
+  expect not screen_after(keys, number, (each(64, 79, 80), 16)).contains("…")
+}
+
+test "the word list is never cut off" {
+  draft = each(Set.of(lexicon.listed.map(word => "{word.first_bytes(2)}")).keys())
+  expect not screen_after(draft.first_bytes(each(1, 2)), size: (64, 16)).contains("…")
+}
+
+test "the help is whole in the smallest window" {
+  screen = screen_after("?", size: (64, 16))
+  for row in help.rules.lines() { expect screen.contains(row) }
+}
+
 test "a tiny window does no harm" {
   expect screen_after("cat d", size: (each(0..3), each(0..3))) succeeds
 }
