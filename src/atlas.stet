@@ -11,23 +11,23 @@ data Lesson { title: Text, advice: Text, old_words: List<Word> = [], new_words: 
 const lessons: List<Lesson> = [
   Lesson {
     title: "Headwaters",
-    advice: "Type car, cat and dog, with Enter after each, and watch the river divide.",
+    advice: "To split the river, type car, cat and dog, each with Enter.",
     new_words: ["car", "cat", "dog"],
   },
   Lesson {
     title: "Three Ways",
-    advice: "Words with three different first letters split the river into thirds.",
+    advice: "Three different first letters split the river into thirds.",
     new_words: ["eel", "fen", "mud", "mist"],
   },
   Lesson {
     title: "The Old Channel",
-    advice: "One village lives on an old channel. Branch off it until its share is right.",
+    advice: "Branch off the old channel until its village has its share.",
     old_words: ["river"],
     new_words: ["rain", "rock", "sea"],
   },
   Lesson {
     title: "Word's End",
-    advice: "Where one word ends and a longer one goes on, that's a fork too.",
+    advice: "Where one word ends and another goes on, that's a fork too.",
     old_words: ["sea", "set"],
     new_words: ["seal"],
   },
@@ -39,19 +39,19 @@ const lessons: List<Lesson> = [
   },
   Lesson {
     title: "Two Marshes",
-    advice: "A ninth is a third of a third. A sixth can be made in more than one way.",
+    advice: "A ninth is a third of a third. How many ways make a sixth?",
     old_words: ["marsh", "reed"],
     new_words: ["heron", "mist", "moss", "rush"],
   },
   Lesson {
     title: "Five Fingers",
-    advice: "The first fork divides every share. What number goes into them all?",
+    advice: "The first fork divides every share. What goes into them all?",
     old_words: ["shell", "spray"],
     new_words: ["sail", "shoal", "silt", "spit", "spate", "surf"],
   },
   Lesson {
     title: "Close Neighbors",
-    advice: "A fork above the place where two words part takes water from them both.",
+    advice: "A fork above where two words part takes water from them both.",
     old_words: ["crab", "crane"],
     new_words: ["boat", "clam", "cove", "crank"],
   },
@@ -63,7 +63,7 @@ const lessons: List<Lesson> = [
   },
   Lesson {
     title: "The Great Fan",
-    advice: "Find the shares that add up to a third. They belong on one branch.",
+    advice: "Find shares that add up to a third, and put them on one branch.",
     old_words: ["brine", "brook", "water"],
     new_words: ["bay", "brink", "gull", "wade", "wave", "weir"],
   },

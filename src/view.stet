@@ -11,6 +11,9 @@ import ./villages
 const ripple_period = 200ms
 const word_list_rows = 2
 
+// With fewer columns than this, the longest lines are packed more tightly.
+const roomy_columns = 80
+
 const strong = Style { bold: true }
 const faint = Style { dim: true }
 const good = Style { color: :green, bold: true }
@@ -18,13 +21,17 @@ const wanting = Style { color: :yellow }
 const bad = Style { color: :red, bold: true }
 
 pub fn show(edit game: App) {
-  heading(game)
-  demands(game.attempt)
-  river_map(game)
-  line([guidance(game.attempt)])
-  prompt(game)
-  word_list(game.draft)
-  key_line()
+  ui.with_size((columns, _) => {
+    is_roomy = columns >= roomy_columns
+    heading(game)
+    demands(game.attempt, plus: if is_roomy { " + " } else { "+" })
+    river_map(game)
+    line([guidance(game.attempt)])
+    prompt(game)
+    word_list(game.draft)
+    key_line(gap: if is_roomy { "   " } else { " " })
+  })
+
   if game.shows_help { help.show() }
   ui.intercept_keys(event => handle_key(edit game, usual_form(event)))
 }
@@ -101,7 +108,7 @@ fn heading(game: App) {
 }
 
 // The shares that are asked for, largest first, since the villages' own order hints at the answer.
-fn demands(current: Attempt) {
+fn demands(current: Attempt, plus: Str) {
   coast = current.coast
   sources = villages.water(coast.villages, current.dug)
   var terms = List.filled_by(sources.size, at => (coast.villages[at].wants, sources[at] is none))
@@ -109,7 +116,7 @@ fn demands(current: Attempt) {
 
   var runs = List<Run>()
   for (share, is_thirsty) in terms {
-    if not runs.is_empty() { runs.push(Run { text: " + ", style: faint }) }
+    if not runs.is_empty() { runs.push(Run { text: plus, style: faint }) }
     runs.push(
       if is_thirsty {
         Run { text: "{share}", style: wanting }
@@ -182,7 +189,7 @@ fn suggestions(draft: Str, columns: Int) -> Text {
   if matches.is_empty() { return "No listed word begins that way." }
   in_full = matches.join(" ")
   if in_full.size <= word_list_rows * (columns - lexicon.max_letters) { return in_full }
-  "{matches.size.with_commas()} words, such as: {lexicon.one_for_each_branch(draft).join(" ")}"
+  "{matches.size.with_commas()} words, e.g. {lexicon.one_for_each_branch(draft).join(" ")}"
 }
 
 fn report(notice: Notice) -> Run {
@@ -194,7 +201,7 @@ fn report(notice: Notice) -> Run {
 }
 
 table excuse(refusal: attempt.Refusal) -> Str {
-  :not_listed  => "isn't in the list, whose words have 3 to 5 letters"
+  :not_listed  => "isn't in the list of 3- to 5-letter words"
   :already_dug => "is dug already"
   :not_dug     => "isn't dug"
   :old_channel => "is an old channel, and can't be filled in"
@@ -209,11 +216,12 @@ const main_keys: List<(Text, Text)> = [
   ("Ctrl-Q", "quit"),
 ]
 
-fn key_line() {
+fn key_line(gap: Str) {
   var runs = List<Run>()
   for (key, action) in main_keys {
+    if not runs.is_empty() { runs.push(Run { text: gap }) }
     runs.push(Run { text: key, style: strong })
-    runs.push(Run { text: " {action}   ", style: faint })
+    runs.push(Run { text: " {action}", style: faint })
   }
 
   line(runs)

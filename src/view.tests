@@ -261,7 +261,7 @@ test "a draft shows what it would take from the older channels" {
 }
 
 test "the word list narrows as letters are typed" {
-  expect screen_after("st").contains("words, such as: stab stem stir stop strap stub sty")
+  expect screen_after("st").contains("words, e.g. stab stem stir stop strap stub sty")
   expect screen_after("riv").contains("rival river rivet")
   expect screen_after("rivv").contains("No listed word begins that way.")
 }
