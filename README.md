@@ -41,10 +41,12 @@ The puzzles:
 - A listed word that isn't dug always has a preview, with the channels and shares that digging it gives.
 
 The keys:
+- Every letter key adds its letter to the draft, Backspace takes off the last, and Esc clears it.
 - Enter or Space digs any listed word that isn't dug, fills in any dug one that isn't old, and refuses the rest with the right reason. No other channel comes or goes, and a refusal leaves the river and the hints as they were.
 - With nothing typed, Enter goes to the next coast if this one is won, and otherwise stays.
 - ↑ and ↓ go round the dug channels in alphabetical order. ← and → go to the neighboring coast, if there is one. Every coast is kept as it was left, under its own number.
 - Ctrl-R restarts this coast alone. No other key changes the river. While the help is open, no key changes the coast, the river or the draft. A paste changes nothing.
+- No key but ! gives away a hint, and the game quits for none but Ctrl-Q. Ctrl-C is left to the terminal library, which stops the program.
 
 The proofs start from a key or a paste that's been decoded, and stop at the state of the game, before it's drawn. They're about calls that return, so they don't rule out a panic or an endless loop, and those about the keys assume that making a coast succeeds.
 
@@ -55,7 +57,7 @@ That a coast's answer has only listed words is checked each time a coast is made
 - That making a coast succeeds, and how many villages and old channels an invented one has.
 - That a number gives the same puzzle from one version to the next. src/pinned_coasts.txt has the title, answer, shares and old channels of the first 100 coasts and of four distant ones.
 - That the preview of an unfinished word has the shares that it will have when it's finished.
-- What the letter keys, Backspace, Esc and Tab do to the draft, that ! takes a hint and which word it picks, opening and closing the help, quitting and `--coast`.
+- What Tab does to the draft, that ! takes a hint and which word it picks, opening and closing the help, that Ctrl-Q quits, and `--coast`.
 - Reading keys and pastes from the terminal, and all that's drawn on the screen.
 
 ## The code

@@ -65,10 +65,32 @@ spec fn obeys(event: tui.Event, before: App, after: App) -> Bool {
   }
 }
 
+// What the keys that spell a word have to do to the draft, while the help is closed.
+spec fn spells(event: tui.Event, before: Str, after: Str) -> Bool {
+  match event {
+    :key(:char(char), :plain) if char is 'a'..='z' | 'A'..='Z' =>
+      after == "{before}{char.lower_ascii()}"
+    :key(:backspace, _) => after == before.first_bytes(max(before.size - 1, 0))
+    :key(:escape, _) => after == ""
+    else => true
+  }
+}
+
 fn handle_key(edit game: App, event: tui.Event) -> Bool {
   claim if old game.shows_help { game.is_paused_at(old game) } else { obeys(event, old game, game) }
   claim game.keeps_work_of(old game)
   claim if event is :paste(_) { identical(game, old game) }
+
+  // No letter is taken for a shortcut, so every word can be typed.
+  claim old game.shows_help or spells(event, old game.draft, game.draft)
+
+  // Nothing is saved, so a stray key must never end the game.
+  claim if event is not :key(:char('q'), :ctrl) { ui.quit never called }
+
+  // Nor may one give away a word of the answer.
+  claim if event is not :key(:char('!'), :plain) and game.number == old game.number {
+    game.attempt.hints == old game.attempt.hints
+  }
 
   match event {
     :key(:char('q'), :ctrl) => ui.quit()
