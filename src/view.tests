@@ -77,6 +77,18 @@ test "refusals are explained" {
   expect screen_after("river\r", coast: 3).contains("“river” is an old channel")
 }
 
+test "the prompt says what Enter will do, and then what it did" {
+  (word, promise, done) = each(
+    ("sea", "Enter digs this channel.", "Dug “sea”."),
+    ("red", "Enter fills this channel in.", "Filled in “red”."),
+    ("river", "This old channel is here to stay.", "“river” is an old channel"),
+  )
+
+  expect row_with(screen_after("red {word}", coast: 3), "> {word}").contains(promise)
+  entered = screen_after("red {word}\r", coast: 3)
+  expect entered.contains(done) and not entered.contains("0→")
+}
+
 test "the arrows pick a channel, and Enter fills it in" {
   expect screen_after(up + down) == screen_after("")
   expect screen_after("car cat dog {up}").contains("> dog")
