@@ -4,6 +4,8 @@
 - **What if one word is the beginning of another?** Ending counts as a difference in spelling, so it's a branch of the fork. Car and cart get a half each.
 - **Which channel waters which village?** A village needs one channel of its own that carries exactly its share. Two smaller channels don't add up, and too much is no better than too little. Most villages take any such channel. To make spelling matter, some live on an *old channel*, a word that's dug from the start, and take only that one.
 - **Is progress kept?** The spec doesn't ask for it, so nothing is saved. Every coast is open from the start.
+- **Should a coast outlast a change to the word list?** For now, those after the tenth don't. They would if they were drawn from a frozen copy of the list, but then none of its words could be removed.
+- **Should a lesson's advice come back after a hint?** For now, the hints take its line until the program ends, even after a restart. Showing both would cost the map a row.
 
 ## Rules that must always hold
 1. Water divides equally at each fork, so car, cat and dog get a quarter, a quarter and a half.

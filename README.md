@@ -58,7 +58,7 @@ That a coast's answer has only listed words is checked each time a coast is made
 - That a number gives the same puzzle from one version to the next. src/pinned_coasts.txt has the title, answer, shares and old channels of the first 100 coasts and of four distant ones.
 - That the preview of an unfinished word has the shares that it will have when it's finished.
 - What Tab does to the draft, that ! takes a hint and which word it picks, opening and closing the help, that Ctrl-Q quits, and `--coast`.
-- Reading keys and pastes from the terminal, and all that's drawn on the screen.
+- Reading keys and pastes from the terminal, taking Ctrl-H and Ctrl-J as Backspace and Enter, and all that's drawn on the screen.
 
 ## The code
 | In src/ | What it has |

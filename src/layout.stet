@@ -21,7 +21,8 @@ pub data Layout { source_row: Int, mouth_rows: List<Int>, reaches: List<Reach> =
 const min_spacing = 2
 const max_spacing = 6
 
-// If the channels don't all fit in `rows`, the map is scrolled to the channel `focus`.
+// If the channels don't all fit in `rows`, the map is scrolled to the channel `focus`, or to the
+// bottom if that's past the last one.
 pub fn Layout.new(river: Delta, rows: Size, focus: Size) -> Layout {
   gaps = max(river.words.size - 1, 0)
   spacing = (rows / (gaps + 1)).clamp(min_spacing, max_spacing)
