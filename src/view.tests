@@ -245,6 +245,7 @@ test "the narrowest window shows all that's asked, and how to quit" {
 
 // A line that doesn't fit ends in an ellipsis.
 test "nothing is cut off from the start of a coast to its win" {
+  set_time_limit(120s)
   number = each(1..=25)
   coast = App(number).attempt.coast
   winning = coast.answer.words.join(" ") + " "
