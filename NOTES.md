@@ -3,9 +3,7 @@
 ## Open questions about the spec
 - **What if one word is the beginning of another?** Ending counts as a difference in spelling, so it's a branch of the fork. Car and cart get a half each.
 - **Which channel waters which village?** A village needs one channel of its own that carries exactly its share. Two smaller channels don't add up, and too much is no better than too little. Most villages take any such channel. To make spelling matter, some live on an *old channel*, a word that's dug from the start, and take only that one.
-- **Is progress kept?** The spec doesn't ask for it, so nothing is saved. Every coast is open from the start.
-- **Should a coast outlast a change to the word list?** For now, those after the tenth don't. They would if they were drawn from a frozen copy of the list, but then none of its words could be removed.
-- **Should a lesson's advice come back after a hint?** For now, the hints take its line until the program ends, even after a restart. Showing both would cost the map a row.
+- **What if the logbook's file can be read, but not written?** The game refuses to start, as it does for one that it can't create, and doesn't play a voyage that could never be saved.
 
 ## Rules that must always hold
 1. Water divides equally at each fork, so car, cat and dog get a quarter, a quarter and a half.
@@ -16,14 +14,24 @@
 6. I win when every village has a channel of its own with exactly its share, and not before.
 7. I can dig any listed word, and nothing else. A refused move changes nothing.
 8. Old channels are dug when a coast starts or restarts, stay dug, and water only their own villages.
+9. A coast's stars never go down, and go up only by a win on that coast that earns them.
+10. Quitting and coming back to a saved voyage never changes a coast's river, its hints, its stars, or what its next win would earn.
+11. Whatever the file holds, I never play with an unlisted word dug or an old channel missing.
+12. Killing the game loses at most the move being made, and a file that's refused is left untouched.
 
 ## Other rules that a player would notice
 - With no channel dug, the river stops at its source and nobody has a share.
 - A coast's number always gives the same puzzle. Changing the word list changes those after the tenth.
 - Invented coasts grow from five villages to nine, and half of them, rounded down, live on old channels.
-- A coast stays as it was left until the program ends. Quitting after the first prints how to come back.
+- Every coast is open from the start.
+- Quitting prints how to come back if the last save failed, or with `--no-save` after the first coast. `--no-save` never shows "Not saved".
+- A save that failed is tried again at each key, and on quitting.
+- An empty file isn't a logbook. A logbook is damaged if any coast in it has an unlisted word, lacks an old channel, or has a hint that isn't from its answer.
+- Giving both `--save` and `--no-save` exits with 2, like any wrong option. The folder for `--save` has to exist.
 - On a won coast, Enter with nothing typed goes to the next. Digging more there undoes the win.
-- Hints all come from one answer, which may not include the player's words. They're free, and a restart keeps them.
+- Hints all come from one answer, which may not include the player's words. They take the advice's line, and a restart keeps them.
+- A paste isn't a key, so it doesn't cancel the warning about a hint.
+- A won coast shows the rating of its latest win, which may be below the best one, by its title.
 - Entering a word clears the draft, even if the word is refused.
 - Capitals count as small letters. Other characters, and pasted text, are ignored.
 - Ctrl-H counts as Backspace, and Ctrl-J as Enter.
