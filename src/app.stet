@@ -98,8 +98,12 @@ pub spec fn App.has_entered(self, before: App) -> Bool {
   notice = outcome(before.attempt, before.draft)
   (was, now) = (before.attempt.dug.words, @attempt.dug.words)
   @notice == notice and @attempt.hints == before.attempt.hints and match notice {
-    :dug(added) => every word: Word { now.has(word) == (was.has(word) or word == added) }
-    :filled_in(gone) => every word: Word { now.has(word) == (was.has(word) and word != gone) }
+    :dug(added) => @attempt.has_filled_in == before.attempt.has_filled_in
+      and @attempt.is_rated_since(before.attempt)
+      and every word: Word { now.has(word) == (was.has(word) or word == added) }
+    :filled_in(gone) => @attempt.has_filled_in
+      and @attempt.is_rated_since(before.attempt)
+      and every word: Word { now.has(word) == (was.has(word) and word != gone) }
     :refused(_, _) => @attempt == before.attempt
   }
 }
@@ -197,11 +201,13 @@ pub fn App.sail(edit self, direction: Direction) {
   @set_draft("")
 }
 
-// Whether this is `before` with just its old channels, and with the hints that it had.
+// Whether this is `before` with just its old channels, and with the hints and stars that it had.
 pub spec fn App.has_restarted(self, before: App) -> Bool {
   @number == before.number
     and @attempt.coast.is_untouched(@attempt.dug)
+    and not @attempt.has_filled_in
     and @attempt.hints == before.attempt.hints
+    and @attempt.stars == before.attempt.stars
     and @draft == ""
 }
 

@@ -6,10 +6,23 @@ import ./villages
 
 pub type Refusal = not_listed | already_dug | not_dug | old_channel
 
+pub type Stars = Int where 0 <= it <= 3
+
+// What a win earns.
+pub table Rating | stars: Stars {
+  hinted         | 1
+  filled_in      | 2
+  flawless       | 3
+}
+
 pub type Attempt {
   pub readonly coast: Coast,
   pub readonly dug: Delta,
   pub readonly hints: List<Word> = [],
+  // Whether a channel has been filled in since the coast started or last restarted.
+  pub readonly has_filled_in: Bool = false,
+  // The best that any win here has earned.
+  pub readonly stars: Stars = 0,
 }
   claim every word in @dug.words { lexicon.is_listed(word) }
   claim every word in @hints { @coast.answer.words.has(word) }
@@ -21,8 +34,15 @@ pub type Attempt {
   claim every method { @coast == old @coast }
   // Hints are kept through every move, even a restart.
   claim every method except [take_hint] { @hints == old @hints }
+  // Stars never go down. They go up only as the river changes to a winning one, to what that earns.
+  claim every pub method {
+    @stars == old @stars
+      or (@stars > old @stars and @stars == @rating().stars and @is_won() and @dug != old @dug)
+  }
 
-pub spec fn Attempt.is_fresh(self) -> Bool { @coast.is_untouched(@dug) and @hints.is_empty() }
+pub spec fn Attempt.is_fresh(self) -> Bool {
+  @coast.is_untouched(@dug) and @hints.is_empty() and not @has_filled_in and @stars == 0
+}
 
 pub fn Attempt.new(take puzzle: Coast) -> Attempt {
   claim result.coast == puzzle and result.is_fresh()
@@ -37,6 +57,21 @@ pub fn Attempt.is_won(self) -> Bool {
   @coast.is_won_by(@dug)
 }
 
+// What a win earns, as things stand.
+pub fn Attempt.rating(self) -> Rating {
+  if not @hints.is_empty() { :hinted } else if @has_filled_in { :filled_in } else { :flawless }
+}
+
+// Whether the move from `before` got the stars that it should.
+pub spec fn Attempt.is_rated_since(self, before: Attempt) -> Bool {
+  earned = if @hints.size > 0 { 1 } else if @has_filled_in { 2 } else { 3 }
+  @stars == if @is_won() { max(before.stars, earned) } else { before.stars }
+}
+
+fn Attempt.rate_move(edit self) {
+  if @is_won() { @stars = max(@stars, @rating().stars) }
+}
+
 pub fn Attempt.dig(edit self, spelling: Str) {
   claim succeeds == (lexicon.is_listed(spelling) and not (old @dug).has(spelling))
   claim if fails { self == old self }
@@ -46,9 +81,14 @@ pub fn Attempt.dig(edit self, spelling: Str) {
     }
   }
 
+  claim if succeeds {
+    @has_filled_in == old @has_filled_in and @is_rated_since(old self)
+  }
+
   word = lexicon.find(spelling) else fail Refusal.not_listed
   if @dug.has(spelling) { fail Refusal.already_dug }
   @dug = @dug.with_channel(word)
+  @rate_move()
 }
 
 pub fn Attempt.fill_in(edit self, spelling: Str) {
@@ -60,9 +100,13 @@ pub fn Attempt.fill_in(edit self, spelling: Str) {
     }
   }
 
+  claim if succeeds { @has_filled_in and @is_rated_since(old self) }
+
   if not @dug.has(spelling) { fail Refusal.not_dug }
   if @coast.is_old_channel(spelling) { fail Refusal.old_channel }
   @dug = @dug.without_channel(spelling)
+  @has_filled_in = true
+  @rate_move()
 }
 
 // Returns the river as it would be with this draft dug. An unfinished word has a plan too, once it
@@ -85,9 +129,10 @@ pub fn Attempt.plan(self, draft: Str) -> Delta? {
 }
 
 pub fn Attempt.restart(edit self) {
-  claim @coast.is_untouched(@dug)
+  claim @coast.is_untouched(@dug) and not @has_filled_in and @stars == old @stars
 
   @dug = @coast.start()
+  @has_filled_in = false
 }
 
 // Whether the player has been shown this word of the answer.

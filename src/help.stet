@@ -5,13 +5,13 @@ import extra/term_ui as ui
 pub const rules = """
   Each word you type becomes a channel to the sea. Channels
   run together until their spellings differ, or one word ends.
-
     ╭─C──A─┬─R── car 1/4     Water divides equally at each
   ──┤      ╰─T── cat 1/4     fork. Give every village a
     ╰─D──O───G── dog 1/2     channel with exactly its share.
-
   A ⌂ village moves to any channel that has the right share.
   A ♜ village lives on an old channel, which stays dug.
+  A win earns ★ if you ever took a hint on that coast, ★★ if
+  you filled in a channel since it (re)started, or else ★★★.
 
   Enter or Space digs the word, or fills it in if it's dug.
   Tab  finish the word            Esc     clear the word

@@ -2,7 +2,7 @@
 import extra/term_ui as ui
 import extra/tui { Run, Style }
 import ./app { App, Notice }
-import ./attempt { Attempt }
+import ./attempt { Attempt, Rating, Stars }
 import ./help
 import ./lexicon
 import ./picture
@@ -18,12 +18,13 @@ const strong = Style { bold: true }
 const faint = Style { dim: true }
 const good = Style { color: :green, bold: true }
 const wanting = Style { color: :yellow }
+const gold = Style { color: :yellow, bold: true }
 const bad = Style { color: :red, bold: true }
 
 pub fn show(edit game: App) {
   ui.with_size((columns, _) => {
     is_roomy = columns >= roomy_columns
-    heading(game)
+    heading(coast_title(game), columns)
     demands(game.attempt, plus: if is_roomy { " + " } else { "+" })
     river_map(game)
     line([guidance(game.attempt)])
@@ -121,13 +122,26 @@ fn line(take runs: List<Run>) {
   ui.styled_text(runs, wraps: false)
 }
 
-fn heading(game: App) {
-  line([
+// The game's name is left out if the title needs its room.
+fn heading(take title: List<Run>, columns: Int) {
+  name: List<Run> = [
     Run { text: "A Delta of Words", style: Style { color: :cyan, bold: true } },
-    Run { text: "  ·  Coast {game.number}: ", style: faint },
-    Run { text: game.attempt.coast.title, style: strong },
-  ])
+    Run { text: "  ·  ", style: faint },
+  ]
+
+  in_full = name + title
+  line(if in_full.sum(run => run.text.char_count()) < columns { in_full } else { title })
 }
+
+fn coast_title(game: App) -> List<Run> {
+  [
+    Run { text: "Coast {game.number}: ", style: faint },
+    Run { text: game.attempt.coast.title, style: strong },
+    Run { text: " {star_marks(game.attempt.stars)}", style: gold },
+  ]
+}
+
+fn star_marks(stars: Stars) -> Text { "★".repeat(stars) }
 
 // The shares that are asked for, largest first, since the villages' own order hints at the answer.
 fn demands(current: Attempt, plus: Str) {
@@ -167,7 +181,9 @@ fn river_map(game: App) {
 
 fn guidance(current: Attempt) -> Run {
   if current.is_won() {
-    return Run { text: "Every village has its share! Press Enter to sail on.", style: good }
+    rating = current.rating()
+    verdict = star_marks(rating.stars) + reason(rating)
+    return Run { text: "Every village has its share! {verdict}", style: good }
   }
 
   if current.hints.is_empty() { return Run { text: current.coast.advice } }
@@ -175,12 +191,22 @@ fn guidance(current: Attempt) -> Run {
   Run { text: "One answer is to dig just: {current.hints.join(" ")}{untold}", style: wanting }
 }
 
+table reason(rating: Rating) -> Str {
+  :hinted    => " as a hint was taken."
+  :filled_in => " as a channel was filled in."
+  :flawless  => ""
+}
+
 fn prompt(game: App) {
+  // A refusal needs the whole line.
+  offers_to_sail =
+    game.draft.is_empty() and game.attempt.is_won() and game.notice is not some(:refused(_, _))
   line([
     Run { text: "> {game.draft}", style: strong },
     Run { text: " ", style: Style { reverse: true } },
     Run { text: "  " },
     if game.notice is some(notice) { report(notice) } else { outlook(game.attempt, game.draft) },
+    Run { text: if offers_to_sail { " Press Enter to sail on." } else { "" }, style: good },
   ])
 }
 

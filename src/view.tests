@@ -34,7 +34,9 @@ test "a won coast is only left by Enter with nothing typed, and more digging und
 }
 
 test "the order of typing leaves no mark on the screen" {
-  expect screen_after("car cat dog \x1b") == screen_after("dog owl cat car owl \x1b")
+  expect screen_after("car cat dog \x1b") == screen_after("dog cat car \x1b")
+  expect screen_after("elk elk car cat dog \x1b") == screen_after("dog owl cat car owl \x1b")
+  expect screen_after("car dog \x1b") == screen_after("dog owl car owl \x1b")
 }
 
 test "the draft takes letters in either case, and can be erased" {
@@ -323,4 +325,47 @@ test "whatever is pressed, the old channels stay and every village is shown" (ch
 test "a village doesn't hide the end of a long fraction" {
   screen = screen_after("ant bee sad sea stab stem stop stow cat sun stu", coast: 5)
   expect row_with(screen, "♜").contains("stone 1/144→1/192")
+}
+
+fn title_stars(screen: Str) -> Int { row_with(screen, "Coast ").count("★") }
+
+// The rating in the win's message, with its reason.
+fn verdict(screen: Str) -> Text {
+  row_with(screen, "Every village").trim_prefix(" Every village has its share! ")
+}
+
+test "previews, Tab and refused words cost no stars" {
+  expect title_stars(screen_after("car cat dog")) == 0
+  screen = screen_after("owl\x1bzzz river red {up}\x1bru\t owl ", coast: 3)
+  expect verdict(screen) == "★★★" and title_stars(screen) == 3
+}
+
+test "filling in a channel costs a star, until the coast is restarted" {
+  mended = "cow cow ant arm bee "
+  expect verdict(screen_after(mended)) == "★★ as a channel was filled in."
+  expect title_stars(screen_after(mended + each("", "\x12"))) == 2
+  expect title_stars(screen_after(mended + "\x12zzz car cat dog ")) == 3
+}
+
+test "a win by filling in earns two stars, and the title keeps the best" {
+  screen = screen_after("car cat dog zoo zoo ", size: (64, 16))
+  expect verdict(screen) == "★★ as a channel was filled in." and title_stars(screen) == 3
+}
+
+test "a win after a hint earns one star, even after a restart" {
+  screen = screen_after("!!" + each("", "\x12", "owl owl ") + "seal ", coast: 4)
+  expect verdict(screen) == "★ as a hint was taken." and title_stars(screen) == 1
+}
+
+test "the prompt offers to sail on when Enter would" {
+  offer = "Press Enter to sail on."
+  expect screen_after("car cat dog " + each("", right + left)).contains(offer)
+  expect not screen_after(each("car cat ", "car cat dog z")).contains(offer)
+}
+
+test "the title and its stars fit, however long the coast's number is" {
+  number = each(1, 1_000_000_000_000, 1_000_000_000_000_000, Int.max_value())
+  coast = App(number).attempt.coast
+  screen = screen_after(coast.answer.words.join(" ") + " ", number, (64, 16))
+  expect screen.contains("Coast {number}: {coast.title} ★★★")
 }
