@@ -7,13 +7,16 @@ import ./villages
 // What came of the word that was last entered.
 pub type Notice = dug(Text) | filled_in(Text) | refused(Text, Refusal)
 
+// What the next key means. A player who is `warned` has just been told what a hint costs.
+pub type Mode = playing | warned | help
+
 pub type App {
   pub readonly number: CoastNumber,
   pub readonly attempt: Attempt,
   // The letters that are typed and not yet entered.
   pub readonly draft: Text = "",
   pub readonly notice: Notice? = none,
-  pub shows_help: Bool = false,
+  pub mode: Mode = :playing,
   // The other coasts that the player has visited, as they were left.
   set_aside: Map<CoastNumber, Attempt> = Map(),
 }
@@ -25,7 +28,9 @@ pub type App {
     @number == old @number and identical(@set_aside, old @set_aside)
   }
   // Typing, erasing, finishing or picking a word never changes the river or the hints.
-  claim every pub method except [enter_draft, sail, restart, take_hint] { @attempt == old @attempt }
+  claim every pub method except [enter_draft, sail, restart, ask_for_hint] {
+    @attempt == old @attempt
+  }
 
 pub fn App.new(number: CoastNumber) -> App {
   claim result.number == number and result.attempt.is_fresh() and result.set_aside.is_empty()
@@ -33,9 +38,9 @@ pub fn App.new(number: CoastNumber) -> App {
   App { number, attempt: Attempt(atlas.coast_at(number)) }
 }
 
-// Whether nothing has changed since `before`, except that the help may have opened or closed.
+// Whether nothing has changed since `before`, except perhaps the mode.
 pub spec fn App.is_paused_at(self, before: App) -> Bool {
-  identical(self, App { ..before, shows_help: @shows_help })
+  identical(self, App { ..before, mode: @mode })
 }
 
 pub fn App.set_draft(edit self, take draft: Text) {
@@ -218,4 +223,13 @@ pub fn App.restart(edit self) {
   @set_draft("")
 }
 
-pub fn App.take_hint(edit self) { @attempt.take_hint() }
+// A coast's first hint costs stars, so it has to be asked for twice.
+pub fn App.ask_for_hint(edit self) {
+  if @attempt.is_won() { return }
+  if @attempt.hints.is_empty() and @mode is not :warned {
+    @mode = :warned
+  } else {
+    @attempt.take_hint()
+    @mode = :playing
+  }
+}

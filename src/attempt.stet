@@ -149,14 +149,19 @@ pub fn Attempt.secrets(self) -> List<Word> {
   @coast.answer.words.filter(word => not @coast.is_old_channel(word) and not @hints.has(word))
 }
 
+// Whether the player has been told one more word than `before`, if any was left to tell.
+pub spec fn Attempt.is_hinted_since(self, before: Attempt) -> Bool {
+  if every word in @coast.answer.words { before.knows(word) } {
+    @hints == before.hints
+  } else {
+    @hints.last() is some(hint) and @hints == before.hints + [hint] and not before.knows(hint)
+  }
+}
+
 // Gives away one more word of the answer, preferring one that isn't dug already.
 pub fn Attempt.take_hint(edit self) {
   claim @dug == old @dug
-  claim if every word in @coast.answer.words { (old self).knows(word) } {
-    @hints == old @hints
-  } else {
-    @hints.last() is some(hint) and @hints == old @hints + [hint] and not (old self).knows(hint)
-  }
+  claim @is_hinted_since(old self)
 
   if @secrets().min_by(word => @dug.has(word)) is some(word) { @hints.push(word) }
 }

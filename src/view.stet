@@ -27,13 +27,13 @@ pub fn show(edit game: App) {
     heading(coast_title(game), columns)
     demands(game.attempt, plus: if is_roomy { " + " } else { "+" })
     river_map(game)
-    line([guidance(game.attempt)])
+    line([if game.mode is :warned { hint_warning } else { guidance(game.attempt) }])
     prompt(game)
     word_list(game.draft)
     key_line(gap: if is_roomy { "   " } else { " " })
   })
 
-  if game.shows_help { help.show() }
+  if game.mode is :help { help.show() }
   ui.intercept_keys(event => handle_key(edit game, usual_form(event)))
 }
 
@@ -47,7 +47,7 @@ fn usual_form(event: tui.Event) -> tui.Event {
   }
 }
 
-// What the keys that dig, pick, sail and restart have to do, while the help is closed.
+// What the keys that dig, pick, sail and restart have to do, in play.
 spec fn obeys(event: tui.Event, before: App, after: App) -> Bool {
   match event {
     :key(:enter, _) => if before.draft == "" and before.attempt.is_won() {
@@ -66,7 +66,7 @@ spec fn obeys(event: tui.Event, before: App, after: App) -> Bool {
   }
 }
 
-// What the keys that spell a word have to do to the draft, while the help is closed.
+// What the keys that spell a word have to do to the draft, in play.
 spec fn spells(event: tui.Event, before: Str, after: Str) -> Bool {
   match event {
     :key(:char(char), :plain) if char is 'a'..='z' | 'A'..='Z' =>
@@ -77,15 +77,30 @@ spec fn spells(event: tui.Event, before: Str, after: Str) -> Bool {
   }
 }
 
+// What ! has to do, in play.
+spec fn hints_fairly(before: App, after: App) -> Bool {
+  if before.attempt.is_won() {
+    identical(after, before)
+  } else if before.attempt.hints.is_empty() and before.mode is :playing {
+    after.is_paused_at(before) and after.mode is :warned
+  } else {
+    after.mode is :playing and after.attempt.is_hinted_since(before.attempt)
+  }
+}
+
 fn handle_key(edit game: App, event: tui.Event) -> Bool {
-  claim if old game.shows_help { game.is_paused_at(old game) } else { obeys(event, old game, game) }
+  claim match old game.mode {
+    :playing | :warned => obeys(event, old game, game)
+    :help => game.is_paused_at(old game)
+  }
+
   claim game.keeps_work_of(old game)
   claim if event is :paste(_) { identical(game, old game) }
 
   // No letter is taken for a shortcut, so every word can be typed.
-  claim old game.shows_help or spells(event, old game.draft, game.draft)
+  claim if old game.mode is :playing | :warned { spells(event, old game.draft, game.draft) }
 
-  // Nothing is saved, so a stray key must never end the game.
+  // The voyage may not be saved, so a stray key must never end the game.
   claim if event is not :key(:char('q'), :ctrl) { ui.quit never called }
 
   // Nor may one give away a word of the answer.
@@ -93,13 +108,42 @@ fn handle_key(edit game: App, event: tui.Event) -> Bool {
     game.attempt.hints == old game.attempt.hints
   }
 
+  // A first hint takes two presses of !, with no other key between them.
+  claim match event {
+    :key(:char('!'), :plain) if old game.mode is :playing | :warned => hints_fairly(old game, game)
+    :key(_, _) => game.mode is not :warned
+    else => true
+  }
+
+  if game.mode is :warned and event is :key(_, _) and event is not :key(:char('!'), :plain) {
+    game.mode = :playing
+  }
+
+  if event is :key(:char('q'), :ctrl) {
+    ui.quit()
+    return true
+  }
+
+  match game.mode {
+    :playing | :warned => handle_play_key(edit game, event)
+    :help => handle_help_key(edit game, event)
+  }
+}
+
+fn handle_help_key(edit game: App, event: tui.Event) -> Bool {
   match event {
-    :key(:char('q'), :ctrl) => ui.quit()
-    :key(:escape | :enter | :char(_), :plain) if game.shows_help => game.shows_help = false
-    _ if game.shows_help => return false  // The dialog has keys for scrolling.
-    :key(:char('?'), :plain) => game.shows_help = true
+    :key(:escape | :enter | :char(_), :plain) => game.mode = :playing
+    else => return false  // The dialog has keys for scrolling.
+  }
+
+  true
+}
+
+fn handle_play_key(edit game: App, event: tui.Event) -> Bool {
+  match event {
+    :key(:char('?'), :plain) => game.mode = :help
     :key(:char('r'), :ctrl) => game.restart()
-    :key(:char('!'), :plain) => game.take_hint()
+    :key(:char('!'), :plain) => game.ask_for_hint()
     :key(:enter, _) if game.draft.is_empty() and game.attempt.is_won() => game.sail(:next)
     :key(:enter, _) | :key(:char(' '), :plain) => game.enter_draft()
     :key(:char(char), :plain) => game.type_char(char)
@@ -178,6 +222,8 @@ fn river_map(game: App) {
     }
   })
 }
+
+const hint_warning = Run { text: "Wins after a hint earn one star. Press ! again.", style: bad }
 
 fn guidance(current: Attempt) -> Run {
   if current.is_won() {

@@ -68,7 +68,7 @@ test "a key does the same however the terminal sends it" {
 fn pasted(text: Str) -> Text { "\x1b[200~{text}\x1b[201~" }
 
 test "pasted text is ignored, and the keys after it aren't" {
-  before = each("", "ca", "car cat dog ", "?")
+  before = each("", "ca", "car cat dog ", "?", "!")
   paste = pasted(each("t", "owl\r", "\r", "!", "\x12", right))
   expect screen_after(before + paste) == screen_after(before)
   expect screen_after(before + paste + "be") == screen_after(before + "be")
@@ -108,16 +108,37 @@ test "there's no coast before the first, or after the largest number" {
   expect screen_after(right, coast: Int.max_value()) == screen_after("", coast: Int.max_value())
 }
 
+const warning = "Wins after a hint earn one star. Press ! again."
+
+test "the first ! on a coast only warns" {
+  warned = screen_after(each("!", "!s\x7f!", "{left}!!{right}!"), coast: 4, size: (64, 16))
+  expect warned.contains(warning) and not warned.contains("seal")
+  expect screen_after("!s\x7f!!", coast: 4).contains("dig just: seal")
+}
+
+test "any other key cancels the warning, and does its usual job" {
+  delete = "\x1b[3~"
+  key = each("s", "4", " ", "\r", "\t", "\x7f", "\x1b", "\x12", "\x01", "?x", up, right, delete)
+  expect screen_after("!" + key, coast: 4) == screen_after(key, coast: 4)
+  expect screen_after("!{key}!", coast: 4).contains(warning)
+}
+
+test "! does nothing while a coast is won" {
+  won = each("", "!!") + "car cat dog "
+  expect screen_after(won + each("!", "!!")) == screen_after(won)
+  expect screen_after(won + "!!zoo ") == screen_after(won + "zoo ")
+}
+
 test "hints give an answer away a word at a time" {
-  expect screen_after("!", coast: 3).contains("dig just: rain ? ?")
-  expect screen_after("!!!!", coast: 3).contains("dig just: rain rock sea")
+  expect screen_after("!!", coast: 3).contains("dig just: rain ? ?")
+  expect screen_after("!!!!!", coast: 3).contains("dig just: rain rock sea")
 }
 
 test "a restart keeps the hints, and so does a visit to another coast" {
-  restarted = screen_after("!owl !\x12", coast: 3)
-  expect restarted.contains("dig just: rain rock ?") and restarted == screen_after("!!", coast: 3)
-  expect screen_after("!!\x12!", coast: 3).contains("dig just: rain rock sea")
-  expect screen_after("!{right}!\x12{left}", coast: 3) == screen_after("!", coast: 3)
+  restarted = screen_after("!!owl !\x12", coast: 3)
+  expect restarted.contains("dig just: rain rock ?") and restarted == screen_after("!!!", coast: 3)
+  expect screen_after("!!!\x12!", coast: 3).contains("dig just: rain rock sea")
+  expect screen_after("!!{right}!!\x12{left}", coast: 3) == screen_after("!!", coast: 3)
 }
 
 fn row_with(screen: Str, text: Str) -> Text {
@@ -317,7 +338,7 @@ test "whatever is pressed, the old channels stay and every village is shown" (ch
   screen = frame.text()
   coast = game.attempt.coast
   expect coast.start().words.all(word => game.attempt.dug.has(word))
-  if not game.shows_help {
+  if game.mode is :playing | :warned {
     expect screen.count("⌂") + screen.count("♜") == coast.villages.size
   }
 }
