@@ -8,7 +8,7 @@ import ./villages
 pub type Notice = dug(Text) | filled_in(Text) | refused(Text, Refusal)
 
 // What the next key means. A player who is `warned` has just been told what a hint costs.
-pub type Mode = playing | warned | help
+pub type Mode = playing | warned | help | logbook(chosen: CoastNumber)
 
 pub type App {
   pub readonly number: CoastNumber,
@@ -24,11 +24,11 @@ pub type App {
   claim @attempt.coast == atlas.coast_at(@number)
   claim every number, attempt in @set_aside { attempt.coast == atlas.coast_at(number) }
   // Nothing that's done on one coast touches another.
-  claim every method except [sail] {
+  claim every method except [go_to, sail] {
     @number == old @number and identical(@set_aside, old @set_aside)
   }
   // Typing, erasing, finishing or picking a word never changes the river or the hints.
-  claim every pub method except [enter_draft, sail, restart, ask_for_hint] {
+  claim every pub method except [enter_draft, go_to, sail, restart, ask_for_hint] {
     @attempt == old @attempt
   }
 
@@ -182,28 +182,81 @@ pub spec fn App.keeps_work_of(self, before: App) -> Bool {
   }
 }
 
-// Whether this is `before` moved to the neighboring coast, if there is one. All of the player's
-// work is as they left it, and a coast that's new to them is fresh.
+// What the player would find on a coast.
+pub fn App.attempt_at(self, number: CoastNumber) -> Attempt {
+  if number == @number { return @attempt }
+  @set_aside.get(number) else Attempt(atlas.coast_at(number))
+}
+
+// Whether this is `before` moved to `destination`. All of the player's work is as they left it, and
+// a coast that's new to them is fresh.
+pub spec fn App.has_gone_to(self, before: App, destination: Int) -> Bool {
+  @number == destination and @draft == "" and every number: CoastNumber {
+    match before.work_on(number) {
+      some(left) => @work_on(number) == left
+      none => if number == destination { @attempt.is_fresh() } else { @work_on(number) is none }
+    }
+  }
+}
+
+pub fn App.go_to(edit self, destination: CoastNumber) {
+  claim @has_gone_to(old self, destination)
+
+  if destination != @number {
+    resumed = @set_aside.swap_remove(destination) else Attempt(atlas.coast_at(destination))
+    @set_aside[@number] = replace(edit @attempt, resumed)
+    @number = destination
+  }
+
+  @set_draft("")
+}
+
+// Whether this is `before` moved to the neighboring coast, if there is one.
 pub spec fn App.has_sailed(self, before: App, direction: Direction) -> Bool {
   neighbor = if direction is :next { before.number + 1 } else { before.number - 1 }
   if not 1 <= neighbor <= Int.max_value() { return identical(self, before) }
-  @number == neighbor and @draft == "" and every number: CoastNumber {
-    match before.work_on(number) {
-      some(left) => @work_on(number) == left
-      none => if number == neighbor { @attempt.is_fresh() } else { @work_on(number) is none }
-    }
-  }
+  @has_gone_to(before, neighbor)
 }
 
 pub fn App.sail(edit self, direction: Direction) {
   claim @has_sailed(old self, direction)
 
   neighbor = @number.checked_add(direction.step) else return
-  destination = CoastNumber.of(neighbor) else return
-  resumed = @set_aside.swap_remove(destination) else Attempt(atlas.coast_at(destination))
-  @set_aside[@number] = replace(edit @attempt, resumed)
-  @number = destination
-  @set_draft("")
+  @go_to(CoastNumber.of(neighbor) else return)
+}
+
+pub spec fn App.is_logged(self, number: CoastNumber) -> Bool {
+  number <= 10 or number == @number or (@work_on(number) is some(work) and work.is_begun())
+}
+
+// The coasts that the logbook lists.
+pub fn App.logged_coasts(self) -> List<CoastNumber> {
+  claim every number: CoastNumber { result.has(number) == @is_logged(number) }
+  claim result.is_sorted()
+
+  var numbers = Set<CoastNumber>()
+  for lesson in 0..atlas.lesson_count { numbers.add(lesson + 1) }
+  for number, work in @set_aside {
+    if work.is_begun() { numbers.add(number) }
+  }
+
+  numbers.add(@number)
+  numbers.keys().sorted()
+}
+
+// The logbook's coast beside `chosen`, or `chosen` itself at either end.
+pub fn App.logged_beside(self, chosen: CoastNumber, direction: Direction) -> CoastNumber {
+  numbers = @logged_coasts()
+  match direction {
+    :previous => numbers.last_where(number => number < chosen) else chosen
+    :next => numbers.first_where(number => number > chosen) else chosen
+  }
+}
+
+pub fn App.total_stars(self) -> Int {
+  var total: Int = @attempt.stars
+  for _, work in @set_aside { total += work.stars }
+  total
 }
 
 // Whether this is `before` with just its old channels, and with the hints and stars that it had.

@@ -69,6 +69,8 @@ const lessons: List<Lesson> = [
   },
 ]
 
+pub const lesson_count = lessons.size
+
 // After the lessons, coasts start with five villages, and gain one at every third coast.
 fn village_count(number: CoastNumber) -> survey.VillageCount {
   require number > lessons.size

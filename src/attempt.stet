@@ -57,6 +57,11 @@ pub fn Attempt.is_won(self) -> Bool {
   @coast.is_won_by(@dug)
 }
 
+// Whether the coast has stars, a hint or a channel that the player dug.
+pub fn Attempt.is_begun(self) -> Bool {
+  @stars > 0 or not @hints.is_empty() or @dug.words.any(word => not @coast.is_old_channel(word))
+}
+
 // What a win earns, as things stand.
 pub fn Attempt.rating(self) -> Rating {
   if not @hints.is_empty() { :hinted } else if @has_filled_in { :filled_in } else { :flawless }

@@ -13,7 +13,7 @@ pub const rules = """
   A win earns ★ if you ever took a hint on that coast, ★★ if
   you filled in a channel since it (re)started, or else ★★★.
 
-  Enter or Space digs the word, or fills it in if it's dug.
+  Enter or Space  dig or fill in  *       open the logbook
   Tab  finish the word            Esc     clear the word
   ↑ ↓  pick a dug channel         ← →     previous/next coast
   !    show a word of one answer  Ctrl-R  restart this coast

@@ -2,11 +2,14 @@
 import extra/term_ui as ui
 import extra/tui { Run, Style }
 import ./app { App, Notice }
+import ./atlas { CoastNumber }
 import ./attempt { Attempt, Rating, Stars }
 import ./help
 import ./lexicon
 import ./picture
 import ./villages
+
+part logbook
 
 const ripple_period = 200ms
 const word_list_rows = 2
@@ -23,18 +26,26 @@ const bad = Style { color: :red, bold: true }
 
 pub fn show(edit game: App) {
   ui.with_size((columns, _) => {
-    is_roomy = columns >= roomy_columns
-    heading(coast_title(game), columns)
-    demands(game.attempt, plus: if is_roomy { " + " } else { "+" })
-    river_map(game)
-    line([if game.mode is :warned { hint_warning } else { guidance(game.attempt) }])
-    prompt(game)
-    word_list(game.draft)
-    key_line(gap: if is_roomy { "   " } else { " " })
+    if game.mode is :logbook(chosen) {
+      logbook_page(game, chosen, columns)
+    } else {
+      coast_page(game, columns)
+    }
   })
 
   if game.mode is :help { help.show() }
   ui.intercept_keys(event => handle_key(edit game, usual_form(event)))
+}
+
+fn coast_page(game: App, columns: Int) {
+  is_roomy = columns >= roomy_columns
+  heading(coast_title(game), columns)
+  demands(game.attempt, plus: if is_roomy { " + " } else { "+" })
+  river_map(game)
+  line([if game.mode is :warned { hint_warning } else { guidance(game.attempt) }])
+  prompt(game)
+  word_list(game.draft)
+  if is_roomy { key_line(main_keys, gap: "  ") } else { key_line(main_keys_in_brief, gap: " ") }
 }
 
 // Some terminals send Ctrl-H for Backspace, and an Enter that's typed while the program starts
@@ -61,6 +72,7 @@ spec fn obeys(event: tui.Event, before: App, after: App) -> Bool {
     :key(:up, _) => after.has_picked(before, :previous) and after.attempt == before.attempt
     :key(:down, _) => after.has_picked(before, :next) and after.attempt == before.attempt
     :key(:char('r'), :ctrl) => after.has_restarted(before)
+    :key(:char('*'), :plain) => after.is_paused_at(before) and after.mode == :logbook(before.number)
     // No other key changes the river.
     else => after.number == before.number and after.attempt.dug == before.attempt.dug
   }
@@ -92,6 +104,7 @@ fn handle_key(edit game: App, event: tui.Event) -> Bool {
   claim match old game.mode {
     :playing | :warned => obeys(event, old game, game)
     :help => game.is_paused_at(old game)
+    :logbook(chosen) => browses(event, chosen, old game, game)
   }
 
   claim game.keeps_work_of(old game)
@@ -127,11 +140,13 @@ fn handle_key(edit game: App, event: tui.Event) -> Bool {
   match game.mode {
     :playing | :warned => handle_play_key(edit game, event)
     :help => handle_help_key(edit game, event)
+    :logbook(chosen) => handle_logbook_key(edit game, chosen, event)
   }
 }
 
 fn handle_help_key(edit game: App, event: tui.Event) -> Bool {
   match event {
+    :key(:char('*'), :plain) => {}
     :key(:escape | :enter | :char(_), :plain) => game.mode = :playing
     else => return false  // The dialog has keys for scrolling.
   }
@@ -142,6 +157,7 @@ fn handle_help_key(edit game: App, event: tui.Event) -> Bool {
 fn handle_play_key(edit game: App, event: tui.Event) -> Bool {
   match event {
     :key(:char('?'), :plain) => game.mode = :help
+    :key(:char('*'), :plain) => game.mode = :logbook(game.number)
     :key(:char('r'), :ctrl) => game.restart()
     :key(:char('!'), :plain) => game.ask_for_hint()
     :key(:enter, _) if game.draft.is_empty() and game.attempt.is_won() => game.sail(:next)
@@ -306,13 +322,24 @@ const main_keys: List<(Text, Text)> = [
   ("↑↓", "channels"),
   ("←→", "coasts"),
   ("!", "hint"),
+  ("*", "logbook"),
   ("?", "help"),
   ("Ctrl-Q", "quit"),
 ]
 
-fn key_line(gap: Str) {
+const main_keys_in_brief: List<(Text, Text)> = [
+  ("Enter", "dig"),
+  ("↑↓", "pick"),
+  ("←→", "sail"),
+  ("!", "hint"),
+  ("*", "logbook"),
+  ("?", "help"),
+  ("Ctrl-Q", "quit"),
+]
+
+fn key_line(keys: [(Text, Text)], gap: Str) {
   var runs = List<Run>()
-  for (key, action) in main_keys {
+  for (key, action) in keys {
     if not runs.is_empty() { runs.push(Run { text: gap }) }
     runs.push(Run { text: key, style: strong })
     runs.push(Run { text: " {action}", style: faint })

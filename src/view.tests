@@ -68,7 +68,7 @@ test "a key does the same however the terminal sends it" {
 fn pasted(text: Str) -> Text { "\x1b[200~{text}\x1b[201~" }
 
 test "pasted text is ignored, and the keys after it aren't" {
-  before = each("", "ca", "car cat dog ", "?", "!")
+  before = each("", "ca", "car cat dog ", "?", "!", "*")
   paste = pasted(each("t", "owl\r", "\r", "!", "\x12", right))
   expect screen_after(before + paste) == screen_after(before)
   expect screen_after(before + paste + "be") == screen_after(before + "be")
@@ -118,7 +118,22 @@ test "the first ! on a coast only warns" {
 
 test "any other key cancels the warning, and does its usual job" {
   delete = "\x1b[3~"
-  key = each("s", "4", " ", "\r", "\t", "\x7f", "\x1b", "\x12", "\x01", "?x", up, right, delete)
+  key = each(
+    "s",
+    "4",
+    " ",
+    "\r",
+    "\t",
+    "\x7f",
+    "\x1b",
+    "\x12",
+    "\x01",
+    "?x",
+    "**",
+    up,
+    right,
+    delete,
+  )
   expect screen_after("!" + key, coast: 4) == screen_after(key, coast: 4)
   expect screen_after("!{key}!", coast: 4).contains(warning)
 }
@@ -389,4 +404,77 @@ test "the title and its stars fit, however long the coast's number is" {
   coast = App(number).attempt.coast
   screen = screen_after(coast.answer.words.join(" ") + " ", number, (64, 16))
   expect screen.contains("Coast {number}: {coast.title} ★★★")
+}
+
+// The rows of the logbook's list, with single spaces.
+fn entries(screen: Str) -> List<Text> {
+  rows = screen.lines().map(row => row.words().list().join(" "))
+  rows.filter(row => [" won", " begun", " new"].any(state => row.ends_with(state)))
+}
+
+test "the logbook lists the lessons, the current coast and those that are begun" {
+  keys = "car cat dog {right.repeat(3)}!!seal {right.repeat(26)}mild {right}{right}*"
+  screen = screen_after(keys)
+  expect screen.contains("Logbook: 4 stars")
+  expect entries(screen) == [
+    "1 Headwaters ★★★ won",
+    "2 Three Ways new",
+    "3 The Old Channel new",
+    "4 Word's End ★ won",
+    "5 The Staircase new",
+    "6 Two Marshes new",
+    "7 Five Fingers new",
+    "8 Close Neighbors new",
+    "9 The Pearl Beds new",
+    "10 The Great Fan new",
+    "30 The Tangled Sands begun",
+    "> 32 The Far Sound new",
+  ]
+
+  expect screen_after(keys + down) == screen
+  expect screen_after(keys + up + "\r") == screen_after("mild \x1b", coast: 30)
+}
+
+test "a coast is begun by stars, a hint or a channel that's still dug" {
+  (keys, standing) = each(
+    ("car cat dog !!zoo ", "★★★ begun"),
+    ("car cat dog \x12", "★★★ begun"),
+    ("!!", "begun"),
+    ("cow ", "begun"),
+    ("cow cow ", "new"),
+    ("cow!", "new"),
+  )
+
+  expect entries(screen_after(keys + "*"))[0] == "> 1 Headwaters {standing}"
+}
+
+test "the logbook scrolls to the choice, stops at the ends, and shows its advice" {
+  steps = each(0..=26)
+  key = each(up, down)
+  opened = "!!{right}".repeat(24) + "*" + if key == down { up.repeat(24) } else { "" }
+  screen = screen_after(opened + key.repeat(steps), size: (64, 16))
+  chosen = if key == down { min(1 + steps, 25) } else { max(25 - steps, 1) }
+  coast = App(chosen).attempt.coast
+  expect row_with(screen, ">").contains(" {chosen} {coast.title} ") and entries(screen).size == 11
+  expect screen.contains(coast.advice) and not screen.contains("…")
+}
+
+test "other keys do nothing in the logbook, and closing it changes nothing" {
+  before = each("sea ra", "sea zzz ")
+  stray = "x!!{right}\x12? \t\x7f\x1b[6~"
+  expect screen_after("{before}*{stray}", coast: 3) == screen_after("{before}*", coast: 3)
+  closed = "{before}*{stray}{down}" + each("\x1b", "*")
+  expect screen_after(closed, coast: 3) == screen_after(before, coast: 3)
+}
+
+test "choosing the current coast only clears the draft" {
+  expect screen_after("sea ra*\r", coast: 3) == screen_after("sea \x1b", coast: 3)
+}
+
+test "* does nothing while the help is open" { expect screen_after("?*") == screen_after("?") }
+
+test "the logbook's key is named, and its longest row fits" {
+  expect screen_after("", size: (each(64, 80), 16)).contains("* logbook")
+  expect not screen_after("!!*", Int.max_value(), (64, 16)).contains("…")
+  expect screen_after("*", size: (each(0..3), each(0..7))) succeeds
 }
