@@ -28,15 +28,29 @@ pub fn find(spelling: Str) -> Word? {
   listed.first_where(word => word == spelling)
 }
 
-pub fn starting_with(beginning: Str) -> List<Word> {
-  listed.filter(word => word.starts_with(beginning))
+pub fn starting_with(beginning: Str) -> [Word] {
+  rest = listed[listed.partition_point(word => word < beginning)..]
+  rest[..rest.partition_point(word => word.starts_with(beginning))]
+}
+
+// Returns the words for each way in which this beginning can go on, or end.
+pub fn branches(beginning: Str) -> List<[Word]> {
+  var found = List<[Word]>(), rest = starting_with(beginning)
+  while not rest.is_empty() {
+    way = rest[0].get(beginning.size)
+    end = rest.partition_point(word => word.get(beginning.size) == way)
+    found.push(rest[..end])
+    rest = rest[end..]
+  }
+
+  found
 }
 
 // Returns the shortest word for each way in which this beginning can go on, or end.
 pub fn one_for_each_branch(beginning: Str) -> List<Word> {
   var examples = List<Word>()
-  for _, branch in starting_with(beginning).group_by(word => word.get(beginning.size)) {
-    examples.push(branch.min_by(word => word.size) else panic("a group is never empty"))
+  for branch in branches(beginning) {
+    examples.push(branch.min_by(word => word.size) else panic("a branch is never empty"))
   }
 
   examples

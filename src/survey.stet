@@ -32,16 +32,29 @@ fn grow(edit rng: Rng, size: VillageCount) -> List<Word> {
     parent = words[rng.below(words.size)]
     fork = parent.first_bytes(rng.below(lexicon.max_letters))
     branches = new_branches(words, fork)
-    if not branches.is_empty() { words.push(branches[rng.below(branches.size)]) }
+    choices = branches.sum(branch => branch.size)
+    if choices > 0 { words.push(word_at(branches, rng.below(choices))) }
   }
 
   words
 }
 
-// Returns the listed words that leave all of `words` just after the letters of `fork`.
-fn new_branches(words: [Word], fork: Str) -> List<Word> {
+// Returns the listed words that leave all of `words` just after the letters of `fork`. They aren't
+// copied or scanned, since resuming a voyage makes all of its coasts.
+fn new_branches(words: [Word], fork: Str) -> List<[Word]> {
   taken = words.filter(word => word.starts_with(fork)).map(word => word.get(fork.size))
-  lexicon.starting_with(fork).filter(word => not taken.has(word.get(fork.size)))
+  lexicon.branches(fork).filter(branch => not taken.has(branch[0].get(fork.size)))
+}
+
+// Counts through the branches as if they were one list.
+fn word_at(branches: [[Word]], position: Int) -> Word {
+  var left = position
+  for branch in branches {
+    if left < branch.size { return branch[left] }
+    left -= branch.size
+  }
+
+  panic("the position is past the last branch")
 }
 
 // A good puzzle has many different shares, and none that's a mere trickle.
