@@ -3,6 +3,7 @@ import ./atlas { CoastNumber }
 import ./attempt { Attempt, Refusal }
 import ./lexicon { Word }
 import ./villages
+import ./voyage { Voyage }
 
 // What came of the word that was last entered.
 pub type Notice = dug(Text) | filled_in(Text) | refused(Text, Refusal)
@@ -36,6 +37,30 @@ pub fn App.new(number: CoastNumber) -> App {
   claim result.number == number and result.attempt.is_fresh() and result.set_aside.is_empty()
 
   App { number, attempt: Attempt(atlas.coast_at(number)) }
+}
+
+// A coast where a channel was dug and filled in looks new, but its next win earns less.
+fn is_worth_saving(work: Attempt) -> Bool { work.is_begun() or work.has_filled_in }
+
+pub fn App.voyage(self) -> Voyage {
+  var records = Map<CoastNumber, attempt.Record>()
+  for number, work in @set_aside {
+    if is_worth_saving(work) { records[number] = work.record() }
+  }
+
+  if is_worth_saving(@attempt) { records[@number] = @attempt.record() }
+  Voyage { current: @number, records }
+}
+
+// Returns none if any coast's record breaks its rules.
+pub fn App.resume(saved: Voyage) -> App? {
+  var set_aside = Map<CoastNumber, Attempt>()
+  for number, record in saved.records {
+    set_aside[number] = try Attempt.resume(atlas.coast_at(number), record)
+  }
+
+  current = set_aside.swap_remove(saved.current) else Attempt(atlas.coast_at(saved.current))
+  App { number: saved.current, attempt: current, set_aside }
 }
 
 // Whether nothing has changed since `before`, except perhaps the mode.

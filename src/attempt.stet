@@ -50,6 +50,28 @@ pub fn Attempt.new(take puzzle: Coast) -> Attempt {
   Attempt { dug: puzzle.start(), coast: puzzle }
 }
 
+// What's saved of an attempt. The coast itself is made again from its number.
+pub data Record { dug: List<Word>, hints: List<Word>, has_filled_in: Bool, stars: Stars }
+
+pub fn Attempt.record(self) -> Record {
+  Record { dug: @dug.words, hints: @hints, has_filled_in: @has_filled_in, stars: @stars }
+}
+
+// Returns none if the record breaks the coast's rules.
+pub fn Attempt.resume(take puzzle: Coast, record: Record) -> Attempt? {
+  is_sound = record.dug.all(word => lexicon.find(word) is not none)
+    and puzzle.start().words.all(word => record.dug.has(word))
+    and record.hints.all(word => puzzle.answer.words.has(word))
+  if not is_sound { return none }
+  Attempt {
+    coast: puzzle,
+    dug: Delta(record.dug),
+    hints: record.hints,
+    has_filled_in: record.has_filled_in,
+    stars: record.stars,
+  }
+}
+
 pub fn Attempt.is_won(self) -> Bool {
   // It's won when every village can have a channel of its own with its share, and not before.
   claim result == any channels: List<Size?> { villages.serves_all(@coast.villages, @dug, channels) }
