@@ -1,9 +1,10 @@
 // These tests run the real main on a fake terminal. Time is simulated, so waiting takes no time.
 import sockets { FakeSignals }
-import system { FakeEnv, FakeLog, FakeStdin, FakeStdout }
+import system { FakeDisk, FakeEnv, FakeLog, FakeStdin, FakeStdout }
 import unix { FakeTerminal }
 
-with Env = FakeEnv.new(),
+with Env = FakeEnv { vars: Map.of_pairs([("HOME", "/here")]) },
+  Fs, Disk, FileInfo, FileControl = FakeDisk.new(),
   Log = FakeLog.new(),
   Signals = FakeSignals.new(),
   Stdin = FakeStdin { input: [], stays_open: true },
@@ -13,6 +14,7 @@ with Env = FakeEnv.new(),
 test "Ctrl-Q quits, and the terminal is put back" {
   // If the key were lost, the program would rightly keep running.
   run_as_written()
+  Env.arguments = ["--no-save"]
   Stdin.after(1s, "car\rcat\rdog\r\r")
   Stdin.after(2s, "\x11")
   expect main() == 0 and Terminal.mode is :normal
@@ -21,6 +23,7 @@ test "Ctrl-Q quits, and the terminal is put back" {
 
 test "quitting on the first coast doesn't say how to come back" {
   run_as_written()
+  if each(false, true) { Env.arguments = ["--no-save"] }
   Stdin.after(1s, "\x11")
   expect main() == 0 and not Stdout.out.contains("--coast")
 }
@@ -53,4 +56,14 @@ test "--coast chooses where to start" {
 test "there's no coast 0" {
   Env.arguments = ["--coast", "0"]
   expect main() == 2 and Log.lines.any(line => line.contains("must be 1 or more"))
+}
+
+test "--save and --no-save can't both be given" {
+  Env.arguments = ["--save", "log", "--no-save"]
+  expect main() == 2 and Fs.files.is_empty()
+}
+
+test "it says so if there's no home folder" {
+  Env.vars = Map()
+  expect main() == 1 and Log.lines.any(line => line.contains(".delta-of-words"))
 }

@@ -24,7 +24,8 @@ const wanting = Style { color: :yellow }
 const gold = Style { color: :yellow, bold: true }
 const bad = Style { color: :red, bold: true }
 
-pub fn show(edit game: App) {
+// `after_key` runs before the key's result is drawn, and before the next key is handled.
+pub fn show(edit game: App, after_key: fn(edit App)) {
   ui.with_size((columns, _) => {
     if game.mode is :logbook(chosen) {
       logbook_page(game, chosen, columns)
@@ -34,7 +35,11 @@ pub fn show(edit game: App) {
   })
 
   if game.mode is :help { help.show() }
-  ui.intercept_keys(event => handle_key(edit game, usual_form(event)))
+  ui.intercept_keys(event => {
+    is_handled = handle_key(edit game, usual_form(event))
+    after_key(edit game)
+    is_handled
+  })
 }
 
 fn coast_page(game: App, columns: Int) {

@@ -9,7 +9,10 @@ const left = "\x1b[D"
 fn play(keys: Str, coast: Int, size: (Int, Int)) -> (App, Text) {
   var game = App(coast), session = ui.Session.new(size)
   session.send_keys(keys, uses_alt: false)
-  frame = session.render((edit provider) => with ui.View = edit provider { show(edit game) })
+  frame = session.render((edit provider) => with ui.View = edit provider {
+    show(edit game, _ => {})
+  })
+
   (game, frame.text())
 }
 
@@ -349,7 +352,10 @@ const moves: List<Text> = [
 test "whatever is pressed, the old channels stay and every village is shown" (choices: [u8; 24]) {
   var game = App(8), session = ui.Session.new((80, 24))
   for choice in choices { session.send_keys(moves[choice % moves.size]) }
-  frame = session.render((edit provider) => with ui.View = edit provider { show(edit game) })
+  frame = session.render((edit provider) => with ui.View = edit provider {
+    show(edit game, _ => {})
+  })
+
   screen = frame.text()
   coast = game.attempt.coast
   expect coast.start().words.all(word => game.attempt.dug.has(word))

@@ -1,0 +1,160 @@
+// These tests run whole games, one after another or side by side, on a simulated machine.
+import file_details
+import extra/tui
+import server/scenarios {
+  CommandResult, HostProcess, becomes_true, main_host, read_file_bytes, run_command, start_command,
+  write_file,
+}
+import ./main
+
+const home_file = "/here/.delta-of-words"
+const left = "\x1b[D"
+
+fn on_machine(scene: fn()) {
+  scenarios.run(main.main, autostart: false, settings: ["HOME=/here"], scene)
+}
+
+fn screen_of(game: HostProcess) -> Text {
+  var pane = tui.Pane.new(80, 24, 0)
+  _ = pane.push(game.terminal_output().bytes)
+  pane.frame(0).text()
+}
+
+// Types the keys, and waits for the screen to show the text.
+fn press(game: HostProcess, keys: Str, expected: Str) {
+  game.type_text(keys)
+  _ = becomes_true(1s, () => screen_of(game).contains(expected))
+  expect screen_of(game).contains(expected)
+}
+
+fn start(arguments: Str, expected: Str) -> HostProcess {
+  game = start_command(arguments, has_terminal: true)
+  press(game, "", expected)
+  game
+}
+
+// Returns what's left on the terminal.
+fn quit(game: HostProcess) -> Text {
+  game.type_text("\x11")
+  expect game.wait_for_exit(1s) == 0
+  screen_of(game).trim()
+}
+
+fn quit_or_kill(game: HostProcess) {
+  if each(false, true) {
+    game.signal(:kill)
+    expect game.wait_for_exit(1s) is not none
+  } else {
+    expect quit(game) == ""
+  }
+}
+
+fn expect_refused(file: Str, reason: Str) {
+  before = read_file_bytes(file)
+  stderr = "delta: can't use {file}: {reason}\n"
+  expect run_command("--save {file}") == CommandResult { exit_code: 1, stderr }
+  expect read_file_bytes(file) == before
+}
+
+test "a plain start resumes the voyage, without the draft" with scenarios {
+  on_machine(() => {
+    first = start("", "Coast 1:")
+    press(first, "car cat dog \reel fe", "> fe")
+    quit_or_kill(first)
+    second = start("", "Coast 2:")
+    expect screen_of(second).contains("eel   all") and not screen_of(second).contains("> fe")
+    press(second, left, "Every village has its share! ★★★")
+    expect read_file_bytes(home_file) is not none
+  })
+}
+
+test "a channel that was filled in still costs a star after quitting" with scenarios {
+  on_machine(() => {
+    first = start("", "Coast 1:")
+    press(first, "cow cow ", "Filled in")
+    quit_or_kill(first)
+    press(start("", "Coast 1:"), "ant arm bee ", "! ★★ as a channel was filled in")
+  })
+}
+
+test "a hint outlasts a restart and quitting" with scenarios {
+  on_machine(() => {
+    first = start("--coast 4", "Coast 4:")
+    press(first, "!!\x12x", "> x")
+    quit_or_kill(first)
+    second = start("", "dig just: seal")
+    press(second, "seal ", "! ★ as a hint was taken")
+    press(second, "*", "Where one word ends and another goes on, that's a fork too.")
+  })
+}
+
+test "--coast moves the voyage there, with all of its work" with scenarios {
+  on_machine(() => {
+    first = start("", "Coast 1:")
+    press(first, "car cat dog ", "★★★")
+    _ = quit(first)
+    quit_or_kill(start("--coast 30", "Coast 30:"))
+    press(start("", "Coast 30:"), "*", "Logbook: 3 stars")
+  })
+}
+
+test "--no-save reads and writes nothing" with scenarios {
+  on_machine(() => {
+    if each(false, true) {
+      write_file(home_file, "hello")
+    } else {
+      _ = start("--coast 5", "Coast 5:")
+    }
+
+    before = read_file_bytes(home_file)
+    game = start("--no-save", "Coast 1:")
+    press(game, "car cat dog \r", "Coast 2:")
+    expect quit(game) == "To come back to this coast, start with --coast 2"
+    expect read_file_bytes(home_file) == before
+  })
+}
+
+test "a file that can't be used is named, and left as it is" with scenarios {
+  on_machine(() => {
+    game = start("--save real", "Coast 1:")
+    press(game, "car cat dog \reel ", "Dug “eel”")
+    real = read_file_bytes("real") else panic("nothing was saved")
+    write_file("half", real[..real.size / 2])
+    expect_refused("half", "the logbook is damaged")
+    write_file("other", each("", "hello", "hello, this is longer than the signature"))
+    expect_refused("other", "it isn't a logbook")
+    expect_refused("nowhere/log", "no such file or folder")
+    expect_refused("/tmp", "it's a folder")
+  })
+}
+
+test "a running game keeps others out of its file, by any name" with scenarios {
+  on_machine(() => {
+    main_host()
+      .run_function(() => file_details.make_symlink("log", "link") catch e { panic("{e}") })
+    first = start("--save " + each("log", "link"), "Coast 1:")
+    expect_refused("log", "it's in use by another game")
+    press(first, "car ", "Dug “car”")
+    expect_refused("log", "it's in use by another game")
+    expect_refused("link", "it's in use by another game")
+    quit_or_kill(first)
+    _ = start("--save log", "car   all")
+    expect_refused("log", "it's in use by another game")
+  })
+}
+
+test "of several games that start and save at once, only one plays" with scenarios {
+  on_machine(() => {
+    if each(false, true) { _ = quit(start("", "Coast 1:")) }
+    games = simulate(only: [], () => {
+      started = List.filled_by(3, at => start_command("--coast {at + 2}", has_terminal: true))
+
+      // The simulator may pause each game for seconds, before any file operation.
+      expect becomes_true(2m, () => started.all(game => not game.terminal_output().is_empty()))
+      started
+    })
+
+    expect becomes_true(1s, () => games.count(game => game.exit_code() == 1) == 2)
+    expect games.count(game => game.exit_code() is none) == 1
+  })
+}
