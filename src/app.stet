@@ -18,6 +18,8 @@ pub type App {
   pub readonly draft: Text = "",
   pub readonly notice: Notice? = none,
   pub mode: Mode = :playing,
+  // Whether the latest try at saving the voyage failed.
+  pub is_unsaved: Bool = false,
   // The other coasts that the player has visited, as they were left.
   set_aside: Map<CoastNumber, Attempt> = Map(),
 }

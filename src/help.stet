@@ -19,6 +19,7 @@ pub const rules = """
   !    show a word of one answer  Ctrl-R  restart this coast
   """
 
-pub fn show() {
-  ui.dialog("help", "How to play (Esc closes this)", width: :fixed(64), () => ui.text(rules))
+// In a small window this covers the heading, so it repeats any `alert` from there.
+pub fn show(alert: Str) {
+  ui.dialog("help", "How to play (Esc closes this){alert}", width: :fixed(64), () => ui.text(rules))
 }

@@ -38,7 +38,11 @@ const title_columns = 20
 
 fn logbook_page(game: App, chosen: CoastNumber, columns: Int) {
   total = game.total_stars().with_noun("star", "stars")
-  heading([Run { text: "Logbook: ", style: strong }, Run { text: total, style: gold }], columns)
+  heading(
+    game,
+    [Run { text: "Logbook: ", style: strong }, Run { text: total, style: gold }],
+    columns,
+  )
   ui.column(padding: (0, 1), () => ui.with_size((_, rows) => logbook_rows(game, chosen, rows)))
   line([Run { text: game.attempt_at(chosen).coast.advice }])
   key_line(logbook_keys, gap: "  ")

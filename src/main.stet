@@ -52,7 +52,8 @@ shared port Shelf = FileShelf { lend, put_back }
 // Play goes on if the save fails.
 fn save(edit game: App) {
   var file = Shelf.lend() else return
-  file.save(game.voyage()) catch _ {}
+  game.is_unsaved = false
+  file.save(game.voyage()) catch _ { game.is_unsaved = true }
   Shelf.put_back(file)
 }
 
@@ -67,6 +68,8 @@ fn run_on_screen(edit game: App) -> ui.Ending {
       view.show(edit draft, after_key: (edit current) => save(edit current))
     })
   })
+
+  save(edit game)  // This is the last chance for a save that failed.
 
   // If a signal stopped the program, it exits by that signal once main has returned.
   if received is some(signal) { Signals.exit_with_signal(signal) }
@@ -98,7 +101,7 @@ pub fn main() -> u8 {
     run_on_screen(edit game) catch e { return io.report(1, "delta: can't use the terminal: {e}") }
   }
 
-  if options.no_save and game.number > 1 {
+  if game.is_unsaved or (options.no_save and game.number > 1) {
     Console.print("To come back to this coast, start with --coast {game.number}")
   }
 

@@ -30,8 +30,14 @@ test "quitting on the first coast doesn't say how to come back" {
 
 test "Ctrl-C isn't a success" {
   run_as_written()
-  Stdin.after(1s, "\x03")
+  Stdin.after(1s, each("", "*", "!") + "\x03")
   expect main() == 130
+}
+
+test "Ctrl-Q quits from the logbook, the help or a warning" {
+  run_as_written()
+  Stdin.after(1s, each("*", "?", "!") + "\x11")
+  expect main() == 0
 }
 
 test "the terminal is put back after SIGTERM" {

@@ -9,7 +9,7 @@ pub type SaveFile {
   path: Path,
   lock: io.File? = none,
   // What the file is known to hold. After a failed save, that may be the old voyage or the new.
-  pub readonly holds: Voyage? = none,
+  holds: Voyage? = none,
 }
 
 pub fn SaveFile.new(path: Path) -> SaveFile {
@@ -38,11 +38,14 @@ pub fn SaveFile.save(edit self, take latest: Voyage) {
   @holds = none
 
   // If the file was moved or removed during play, another game may have its name by now.
-  if not (@lock is some(file) and is_named(file, @path)) {
-    @lock = open_locked(@path, shared: false)
+  var exists = @lock is some(file) and is_named(file, @path)
+  if not exists {
+    other = open_locked(@path, shared: false)
+    exists = other is not none
+    if exists { @lock = other }
   }
 
-  options = SaveOptions { overwrite: if @lock is none { :nothing } else { :writable } }
+  options = SaveOptions { overwrite: if exists { :writable } else { :nothing } }
   path = @path
   file_details.with_parent(path, (folder, name) => {
     file_changes.with_uncommitted_file_in(folder, name, options, pending => {

@@ -2,8 +2,8 @@
 import file_details
 import extra/tui
 import server/scenarios {
-  CommandResult, HostProcess, becomes_true, main_host, read_file_bytes, run_command, start_command,
-  write_file,
+  CommandResult, HostProcess, becomes_true, main_host, read_file_bytes, remove_file, run_command,
+  set_disk_fault, start_command, write_file,
 }
 import ./main
 
@@ -156,5 +156,84 @@ test "of several games that start and save at once, only one plays" with scenari
 
     expect becomes_true(1s, () => games.count(game => game.exit_code() == 1) == 2)
     expect games.count(game => game.exit_code() is none) == 1
+  })
+}
+
+test "play goes on when a save fails, with a warning until one succeeds" with scenarios {
+  on_machine(() => {
+    game = start("--save log", "Coast 1:")
+    press(game, "car ", "Dug “car”")
+    set_disk_fault(each(:full, :error))
+    press(game, "cat ", "Not saved")
+    expect screen_of(game).contains("car   1/2") and screen_of(game).contains("cat   1/2")
+    set_disk_fault(:ok)
+    expect_refused("log", "it's in use by another game")
+    press(game, "dog ", "Dug “dog”")
+    expect not screen_of(game).contains("Not saved")
+    quit_or_kill(game)
+    _ = start("--save log", "Every village has its share! ★★★")
+  })
+}
+
+test "leaving tries a failed save again, or else says how to come back" with scenarios {
+  on_machine(() => {
+    game = start("", "Coast 1:")
+    set_disk_fault(:full)
+    press(game, "car cat dog \r", "Coast 2: Three Ways   Not saved")
+    recovers = each(false, true)
+    if recovers { set_disk_fault(:ok) }
+    if each(false, true) { game.signal(:term) } else { game.type_text(each("\x11", "\x03")) }
+    expect game.wait_for_exit(1s) is not none
+    expect screen_of(game).contains("start with --coast 2") == not recovers
+    set_disk_fault(:ok)
+    _ = start("", if recovers { "Coast 2:" } else { "Coast 1:" })
+  })
+}
+
+test "a game whose file was removed doesn't save over another running game's" with scenarios {
+  on_machine(() => {
+    first = start("--save log", "Coast 1:")
+    remove_file("log")
+    second = start("--save log --coast 2", "Coast 2:")
+    before = read_file_bytes("log")
+    press(first, "car ", "Not saved")
+    expect read_file_bytes("log") == before and quit(second) == ""
+    remove_file("log")
+    expect quit(first) == ""
+    _ = start("--save log", "car   all")
+  })
+}
+
+test "a game keeps its file through a time when that's out of reach" with scenarios {
+  on_machine(() => {
+    game = start("--save log", "Coast 1:")
+    main_host().run_function(() => io.rename("log", "away") catch e { panic("{e}") })
+    set_disk_fault(:full)
+    press(game, "car ", "Not saved")
+    set_disk_fault(:ok)
+    main_host().run_function(() => io.rename("away", "log") catch e { panic("{e}") })
+    expect_refused("log", "it's in use by another game")
+  })
+}
+
+test "whatever fails, the file opens, with every move that was shown as saved" with scenarios {
+  on_machine(() => {
+    shown = simulate(() => {
+      game = start_command("", has_terminal: true)
+      var saved = List<Text>()
+      for word in ["car", "cat"] {
+        game.type_text("{word} ")
+        _ = becomes_true(1s, () => screen_of(game).contains("Dug “{word}”"))
+        screen = screen_of(game)
+        if screen.contains("Dug “{word}”") and not screen.contains("Not saved") { saved.push(word) }
+      }
+
+      game.signal(:kill)
+      _ = game.wait_for_exit(1m)
+      saved
+    })
+
+    resumed = screen_of(start("", "Coast 1:"))
+    for word in shown { expect resumed.contains("{word}   ") }
   })
 }

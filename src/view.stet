@@ -34,7 +34,7 @@ pub fn show(edit game: App, after_key: fn(edit App)) {
     }
   })
 
-  if game.mode is :help { help.show() }
+  if game.mode is :help { help.show(save_alert(game)) }
   ui.intercept_keys(event => {
     is_handled = handle_key(edit game, usual_form(event))
     after_key(edit game)
@@ -44,7 +44,7 @@ pub fn show(edit game: App, after_key: fn(edit App)) {
 
 fn coast_page(game: App, columns: Int) {
   is_roomy = columns >= roomy_columns
-  heading(coast_title(game), columns)
+  heading(game, coast_title(game), columns)
   demands(game.attempt, plus: if is_roomy { " + " } else { "+" })
   river_map(game)
   line([if game.mode is :warned { hint_warning } else { guidance(game.attempt) }])
@@ -187,8 +187,13 @@ fn line(take runs: List<Run>) {
   ui.styled_text(runs, wraps: false)
 }
 
+fn save_alert(game: App) -> Text {
+  if game.is_unsaved { "  Not saved" } else { "" }
+}
+
 // The game's name is left out if the title needs its room.
-fn heading(take title: List<Run>, columns: Int) {
+fn heading(game: App, take title: List<Run>, columns: Int) {
+  title.push(Run { text: save_alert(game), style: bad })
   name: List<Run> = [
     Run { text: "A Delta of Words", style: Style { color: :cyan, bold: true } },
     Run { text: "  ·  ", style: faint },

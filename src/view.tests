@@ -484,3 +484,13 @@ test "the logbook's key is named, and its longest row fits" {
   expect not screen_after("!!*", Int.max_value(), (64, 16)).contains("…")
   expect screen_after("*", size: (each(0..3), each(0..7))) succeeds
 }
+
+test "every page has room to say that the voyage isn't saved" {
+  var game = App(each(1, 30, Int.max_value())), session = ui.Session.new((64, 16))
+  session.send_keys(game.attempt.coast.answer.words.join(" ") + each(" ", " *", " ?"))
+  frame = session.render((edit provider) => with ui.View = edit provider {
+    show(edit game, (edit current) => { current.is_unsaved = true })
+  })
+
+  expect frame.text().contains("Not saved") and not frame.text().contains("…")
+}
