@@ -1,9 +1,12 @@
 // Types into the built program, PROGRAM, on a terminal of its own, and checks what it draws.
 import exec
+import io
 import net
 import settings
 import tasks
 import extra/tui
+import /src/app { App }
+import /src/voyage
 
 // Plays the program's output on `screen`, which is a terminal emulator, until that shows `text`.
 fn wait_for(terminal: net.Conn, edit screen: tui.Pane, text: Str) {
@@ -13,8 +16,9 @@ fn wait_for(terminal: net.Conn, edit screen: tui.Pane, text: Str) {
   }
 }
 
-fn main() {
-  program = settings.program("PROGRAM") else panic("PROGRAM isn't set")
+// Runs the program while `session` types into it, and then quits.
+fn play<E>(session: fn(net.Conn, edit tui.Pane) fails E) {
+  program = settings.text("PROGRAM") else panic("PROGRAM isn't set")
   options = exec.Start {
     input: :terminal,
     output: :terminal,
@@ -23,9 +27,18 @@ fn main() {
     input_permit: exec.any_input(),
   }
 
-  :started(child) = exec.start(program, options) else panic("it didn't start")
+  :started(child) = exec.start("{program} --save logbook", options) else panic("it didn't start")
   terminal = Exec.stream(child, :input) else panic("it has no terminal")
   var screen = tui.Pane.new(80, 24, 0)
+  session(terminal, edit screen)
+  terminal.add("\x11".bytes)
+
+  // Read to the end, since it can't end while the terminal's buffer is full.
+  while tasks.limit_waits(10s, () => terminal.next()) is not none {}
+  if not exec.wait_for_end(child) is :exited(0) { panic("it didn't end cleanly") }
+}
+
+fn crowd_the_first_coast(terminal: net.Conn, edit screen: tui.Pane) {
   wait_for(terminal, edit screen, "Coast 1: Headwaters")
 
   // The terminal only marks a paste if the program has asked it to. An owl would spoil the win.
@@ -37,9 +50,43 @@ fn main() {
   terminal.add("b\t\rc\t\rp\t\rs\t\r".repeat(25).bytes)
   terminal.add("zebra\r".bytes)
   wait_for(terminal, edit screen, "zebra 1/6")
-  terminal.add("\x11".bytes)
+}
 
-  // Read to the end, since it can't end while the terminal's buffer is full.
-  while tasks.limit_waits(10s, () => terminal.next()) is not none {}
-  if not exec.wait_for_end(child) is :exited(0) { panic("it didn't end cleanly") }
+fn save_a_thousand_wins() {
+  var game = App(1)
+  for number in 1..=1000 {
+    game.go_to(number)
+    for word in game.attempt.secrets() {
+      game.set_draft(word)
+      game.enter_draft()
+    }
+  }
+
+  io.save("logbook", voyage.encode(game.voyage()))
+}
+
+// Checks that a step took under a second, and starts timing the next.
+fn lap(edit since: MonotonicTime, step: Str) {
+  taken = Clock.monotonic() - since
+  Console.print("{step} took {taken}")
+  if taken >= 1s { panic("{step} was too slow") }
+  since = Clock.monotonic()
+}
+
+fn main() {
+  play(crowd_the_first_coast)
+  play((terminal, edit screen) => wait_for(terminal, edit screen, "Headwaters ★★★"))
+
+  save_a_thousand_wins()
+  var since = Clock.monotonic()
+  play((terminal, edit screen) => {
+    wait_for(terminal, edit screen, "Coast 1000:")
+    lap(edit since, "starting")
+    terminal.add("*".bytes)
+    wait_for(terminal, edit screen, "000 stars")
+    lap(edit since, "opening the logbook")
+    terminal.add("*abcdefghijklmnopqrst".bytes)
+    wait_for(terminal, edit screen, "> abcdefghijklmnopqrst")
+    lap(edit since, "typing 20 letters")
+  })
 }
