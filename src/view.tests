@@ -1,4 +1,5 @@
 import random
+import ./voyage
 
 const up = "\x1b[A"
 const down = "\x1b[B"
@@ -493,4 +494,69 @@ test "every page has room to say that the voyage isn't saved" {
   })
 
   expect frame.text().contains("Not saved") and not frame.text().contains("…")
+}
+
+// A plain model of the work on one coast.
+data Ledger {
+  words: List<Text>,
+  is_hinted: Bool = false,
+  has_filled_in: Bool = false,
+  best: Int = 0,
+}
+
+// Coast 1 wants a half and two quarters, and coast 2 wants two thirds and two sixths.
+fn Ledger.wins(self, coast: Int) -> Bool {
+  wanted: List<Int> = if coast == 1 { [2, 4, 4] } else { [3, 3, 6, 6] }
+  @words.map(word => plain_denominator(@words, word)).sorted() == wanted
+}
+
+fn Ledger.enter(edit self, coast: Int, word: Str) {
+  if @words.any(dug => dug == word) {
+    @words.retain(dug => dug != word)
+    @has_filled_in = true
+  } else {
+    @words.push(word)
+  }
+
+  earned = if @is_hinted { 1 } else if @has_filled_in { 2 } else { 3 }
+  if @wins(coast) { @best = max(@best, earned) }
+}
+
+test "stars follow a plain model, through any moves and any quitting" (choices: [u8; 60]) {
+  steps = ["car", "cat", "dog", "car", "cat", "dog", "eel", "!", "!", "\x12", "sail", "quit"]
+  var game = App(1), ledgers = List.filled(2, Ledger { words: [] }), coast = 1, was_warned = false
+  for choice in choices {
+    step = steps[choice % steps.size]
+    edit ledger = ledgers[coast - 1]
+    asks = step == "!" and not ledger.wins(coast)
+    if asks and was_warned { ledger.is_hinted = true }
+    was_warned = asks
+
+    var keys: Text = step
+    match step {
+      "!" => {}
+      "\x12" => ledger = Ledger { ..ledger, words: [], has_filled_in: false }
+      "sail" => (keys, coast) = (if coast == 1 { "*{down}\r" } else { left }, 3 - coast)
+      "quit" => {
+        game = App.resume(voyage.decode(voyage.encode(game.voyage()))) else panic("it was refused")
+        keys = ""
+      }
+      else => {
+        ledger.enter(coast, step)
+        keys += " "
+      }
+    }
+
+    var session = ui.Session.new((20, 6))
+    session.send_keys(keys)
+    _ = session.render((edit provider) => with ui.View = edit provider {
+      show(edit game, _ => {})
+    })
+
+    for at, expected in ledgers {
+      work = game.attempt_at(at + 1)
+      expect work.stars == expected.best and work.hints.is_empty() != expected.is_hinted
+      expect work.dug.words.join(" ") == expected.words.sorted().join(" ")
+    }
+  }
 }
