@@ -26,6 +26,7 @@ pub type App {
   // Work is never shown or kept under another coast's number.
   claim @attempt.coast == atlas.coast_at(@number)
   claim every number, attempt in @set_aside { attempt.coast == atlas.coast_at(number) }
+  claim not @set_aside.has(@number)
   // Nothing that's done on one coast touches another.
   claim every method except [go_to, sail] {
     @number == old @number and identical(@set_aside, old @set_aside)
@@ -42,11 +43,35 @@ pub fn App.new(number: CoastNumber) -> App {
 }
 
 // A coast where a channel was dug and filled in looks new, but its next win earns less.
-fn is_worth_saving(work: Attempt) -> Bool { work.is_begun() or work.has_filled_in }
+fn is_worth_saving(work: Attempt) -> Bool {
+  claim result == not work.is_fresh()
+
+  work.is_begun() or work.has_filled_in
+}
+
+spec fn App.is_saved_as(self, saved: Voyage) -> Bool {
+  saved.current == @number and every number: CoastNumber {
+    if @work_on(number) is some(work) and not work.is_fresh() {
+      saved.records.get(number) == work.record()
+    } else {
+      not saved.records.has(number)
+    }
+  }
+}
 
 pub fn App.voyage(self) -> Voyage {
+  claim @is_saved_as(result)
+
   var records = Map<CoastNumber, attempt.Record>()
   for number, work in @set_aside {
+    invariant every done: CoastNumber {
+      if not _rest.has(done) and @set_aside.get(done) is some(left) and not left.is_fresh() {
+        records.get(done) == left.record()
+      } else {
+        not records.has(done)
+      }
+    }
+
     if is_worth_saving(work) { records[number] = work.record() }
   }
 
@@ -54,15 +79,61 @@ pub fn App.voyage(self) -> Voyage {
   Voyage { current: @number, records }
 }
 
+spec fn App.is_fresh_on(self, number: CoastNumber) -> Bool {
+  if @work_on(number) is some(work) { work.is_fresh() } else { true }
+}
+
+spec fn App.is_resumed_from(self, saved: Voyage) -> Bool {
+  @number == saved.current and @draft == "" and every number: CoastNumber {
+    match saved.records.get(number) {
+      some(record) => @work_on(number) is some(work) and work.matches(record)
+      none => @is_fresh_on(number)
+    }
+  }
+}
+
 // Returns none if any coast's record breaks its rules.
 pub fn App.resume(saved: Voyage) -> App? {
+  claim every left: App {
+    if left.is_saved_as(saved) { result is not none }
+  }
+
+  claim if result is some(game) { game.is_resumed_from(saved) }
+
   var set_aside = Map<CoastNumber, Attempt>()
   for number, record in saved.records {
+    invariant every done, work in set_aside { work.coast == atlas.coast_at(done) }
+    invariant every done: CoastNumber {
+      if not _rest.has(done) and saved.records.get(done) is some(kept) {
+        set_aside.get(done) is some(work) and work.matches(kept)
+      } else {
+        not set_aside.has(done)
+      }
+    }
+
     set_aside[number] = try Attempt.resume(atlas.coast_at(number), record)
   }
 
   current = set_aside.swap_remove(saved.current) else Attempt(atlas.coast_at(saved.current))
   App { number: saved.current, attempt: current, set_aside }
+}
+
+// A voyage that's saved and resumed is on the same coast, and every coast is as it was left.
+pub proof fn coming_back_changes_nothing(left: App, saved: Voyage, back: App, number: CoastNumber) {
+  require left.is_saved_as(saved) and back.is_resumed_from(saved)
+
+  claim back.number == left.number
+  claim if left.is_fresh_on(number) {
+    back.is_fresh_on(number)
+  } else {
+    back.work_on(number) == left.work_on(number)
+  }
+
+  if left.work_on(number) is some(before)
+      and not before.is_fresh()
+      and back.work_on(number) is some(after) {
+    attempt.record_is_enough(before, after)
+  }
 }
 
 // Whether nothing has changed since `before`, except perhaps the mode.
@@ -198,13 +269,18 @@ spec fn App.work_on(self, number: CoastNumber) -> Attempt? {
   if number == @number { @attempt } else { @set_aside.get(number) }
 }
 
-// Whether the coast that `before` was on still has its hints, and the others are as they were left.
+// Whether the coast that `before` was on still has its hints and stars, and has earned any new
+// stars, and the others are as they were left.
 pub spec fn App.keeps_work_of(self, before: App) -> Bool {
   every number: CoastNumber {
     if number == before.number {
-      @work_on(number) is some(work) and before.attempt.hints.is_prefix_of(work.hints)
+      @work_on(number) is some(work)
+        and before.attempt.hints.is_prefix_of(work.hints)
+        and work.has_earned_stars_since(before.attempt)
+    } else if before.work_on(number) is none {
+      @is_fresh_on(number)
     } else {
-      before.work_on(number) is none or @work_on(number) == before.work_on(number)
+      @work_on(number) == before.work_on(number)
     }
   }
 }
@@ -241,7 +317,10 @@ pub fn App.go_to(edit self, destination: CoastNumber) {
 // Whether this is `before` moved to the neighboring coast, if there is one.
 pub spec fn App.has_sailed(self, before: App, direction: Direction) -> Bool {
   neighbor = if direction is :next { before.number + 1 } else { before.number - 1 }
-  if not 1 <= neighbor <= Int.max_value() { return identical(self, before) }
+  if not 1 <= neighbor <= Int.max_value() {
+    return @is_paused_at(before) and (@mode == before.mode or before.mode is :warned)
+  }
+
   @has_gone_to(before, neighbor)
 }
 
@@ -253,7 +332,7 @@ pub fn App.sail(edit self, direction: Direction) {
 }
 
 pub spec fn App.is_logged(self, number: CoastNumber) -> Bool {
-  number <= 10 or number == @number or (@work_on(number) is some(work) and work.is_begun())
+  number <= 10 or number == @number or (@work_on(number) is some(work) and work.has_progress())
 }
 
 // The coasts that the logbook lists.
@@ -262,8 +341,19 @@ pub fn App.logged_coasts(self) -> List<CoastNumber> {
   claim result.is_sorted()
 
   var numbers = Set<CoastNumber>()
-  for lesson in 0..atlas.lesson_count { numbers.add(lesson + 1) }
+  for lesson in 0..atlas.lesson_count {
+    invariant every number: CoastNumber { numbers.has(number) == (number <= lesson) }
+
+    numbers.add(lesson + 1)
+  }
+
   for number, work in @set_aside {
+    invariant every done: CoastNumber {
+      numbers.has(done)
+        == (done <= atlas.lesson_count
+          or (not _rest.has(done) and @set_aside.get(done) is some(left) and left.has_progress()))
+    }
+
     if work.is_begun() { numbers.add(number) }
   }
 

@@ -34,11 +34,13 @@ pub type Attempt {
   claim every method { @coast == old @coast }
   // Hints are kept through every move, even a restart.
   claim every method except [take_hint] { @hints == old @hints }
-  // Stars never go down. They go up only as the river changes to a winning one, to what that earns.
-  claim every pub method {
-    @stars == old @stars
-      or (@stars > old @stars and @stars == @rating().stars and @is_won() and @dug != old @dug)
-  }
+  claim every pub method { @has_earned_stars_since(old self) }
+
+// Stars never go down. They go up only as the river changes to a winning one, to what that earns.
+pub spec fn Attempt.has_earned_stars_since(self, before: Attempt) -> Bool {
+  @stars == before.stars
+    or (@stars > before.stars and @stars == @rating().stars and @is_won() and @dug != before.dug)
+}
 
 pub spec fn Attempt.is_fresh(self) -> Bool {
   @coast.is_untouched(@dug) and @hints.is_empty() and not @has_filled_in and @stars == 0
@@ -57,8 +59,26 @@ pub fn Attempt.record(self) -> Record {
   Record { dug: @dug.words, hints: @hints, has_filled_in: @has_filled_in, stars: @stars }
 }
 
+pub spec fn Record.fits(self, puzzle: Coast) -> Bool {
+  (every word in @dug { lexicon.is_listed(word) })
+    and (every word: Word {
+      if villages.is_settled(puzzle.villages, word) { @dug.has(word) }
+    })
+    and every word in @hints { puzzle.answer.words.has(word) }
+}
+
+pub spec fn Attempt.matches(self, record: Record) -> Bool {
+  @hints == record.hints
+    and @has_filled_in == record.has_filled_in
+    and @stars == record.stars
+    and every word: Word { @dug.words.has(word) == record.dug.has(word) }
+}
+
 // Returns none if the record breaks the coast's rules.
 pub fn Attempt.resume(take puzzle: Coast, record: Record) -> Attempt? {
+  claim (result is not none) == record.fits(puzzle)
+  claim if result is some(resumed) { resumed.coast == puzzle and resumed.matches(record) }
+
   is_sound = record.dug.all(word => lexicon.find(word) is not none)
     and puzzle.start().words.all(word => record.dug.has(word))
     and record.hints.all(word => puzzle.answer.words.has(word))
@@ -72,6 +92,15 @@ pub fn Attempt.resume(take puzzle: Coast, record: Record) -> Attempt? {
   }
 }
 
+// A record leaves out nothing but the coast.
+pub proof fn record_is_enough(left: Attempt, resumed: Attempt) {
+  require resumed.coast == left.coast and resumed.matches(left.record())
+
+  claim resumed == left
+
+  delta.same_words_same_delta(resumed.dug, left.dug)
+}
+
 pub fn Attempt.is_won(self) -> Bool {
   // It's won when every village can have a channel of its own with its share, and not before.
   claim result == any channels: List<Size?> { villages.serves_all(@coast.villages, @dug, channels) }
@@ -80,7 +109,13 @@ pub fn Attempt.is_won(self) -> Bool {
 }
 
 // Whether the coast has stars, a hint or a channel that the player dug.
+pub spec fn Attempt.has_progress(self) -> Bool {
+  @stars > 0 or @hints.size > 0 or not @coast.is_untouched(@dug)
+}
+
 pub fn Attempt.is_begun(self) -> Bool {
+  claim result == @has_progress()
+
   @stars > 0 or not @hints.is_empty() or @dug.words.any(word => not @coast.is_old_channel(word))
 }
 

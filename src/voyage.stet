@@ -30,3 +30,7 @@ pub fn decode(contents: [u8]) -> Voyage {
   if crc.crc32(0, body) != checksum { fail Flaw.damaged }
   bytes.try_decode<Voyage>(body) else fail Flaw.damaged
 }
+
+pub proof fn reads_back(voyage: Voyage) {
+  claim decode(encode(voyage)) returns decoded and decoded == voyage
+}
