@@ -26,6 +26,8 @@
 - Every coast is open from the start.
 - Quitting prints how to come back if the last save failed, or with `--no-save` after the first coast. `--no-save` never shows "Not saved".
 - A save that failed is tried again at each key, and on quitting.
+- If the file is removed or replaced during play, the next move saves this voyage under that name again, unless another running game has it.
+- A new logbook can be read only by its owner. If the file is a symbolic link, the link stays.
 - An empty file isn't a logbook. A logbook is damaged if any coast in it has an unlisted word, lacks an old channel, or has a hint that isn't from its answer.
 - Giving both `--save` and `--no-save` exits with 2, like any wrong option. The folder for `--save` has to exist.
 - On a won coast, Enter with nothing typed goes to the next. Digging more there undoes the win.

@@ -9,8 +9,10 @@ A puzzle for the terminal. Each word you type becomes a river channel, which run
 Ten coasts teach the game, and after those it invents new ones without end. You may use any of about 4,200 words of three to five letters. The screen lists words that fit as you type, and shows what the new channel would take from the older ones.
 
     stet build
-    tmp/main               # starts at the first coast
-    tmp/main --coast 12    # or at any other
+    tmp/main               # resumes your voyage, or starts one
+    tmp/main --coast 12    # goes to that coast, with all your work kept
+    tmp/main --save FILE   # keeps the voyage in FILE
+    tmp/main --no-save     # reads and writes nothing
 
 It looks best in 256 colors, in a window of at least 80 by 24.
 
@@ -21,11 +23,19 @@ It looks best in 256 colors, in a window of at least 80 by 24.
 | Enter or Space | Dig the word, or fill it in if it's dug |
 | ↑ ↓ | Pick a dug channel |
 | ← → | Go to the previous or next coast |
-| ! | Show a word of one answer |
+| ! | Show a word of one answer. A coast's first hint takes two presses |
+| * | Open the logbook, where ↑ ↓ and Enter choose a coast |
 | ? | Show the help |
 | Ctrl-R, Ctrl-Q | Restart this coast, quit |
 
 A village marked ⌂ moves to any channel that has its share. One marked ♜ lives on an old channel, which you can't fill in, so you have to branch off that word in just the right places. If a village's channel has scrolled out of sight, an arrow points the way, as in ♜↑.
+
+## Stars and the logbook
+A win earns ★ if you've ever taken a hint on that coast, ★★ if you've filled in a channel there since it started or last restarted, and otherwise ★★★. Each coast keeps its best. The logbook has your total, and lists the lessons, the current coast and every coast that you've begun.
+
+Each move is saved as you make it, in `.delta-of-words` in your home folder. If that file is damaged, isn't a logbook, can't be opened or is in use by another game, the game says so, leaves it alone and exits with 1. If a save fails during play, the screen says "Not saved" until one succeeds.
+
+**Editing src/words.txt may spoil saved voyages.** It changes the coasts after the tenth, and a logbook whose channels or hints no longer fit is refused as damaged.
 
 ## What's proved
 The water:
@@ -40,24 +50,39 @@ The puzzles:
 - Each hint is a new word of the answer, and no move takes one back, not even a restart. When they run out, having just them and the old channels dug wins.
 - A listed word that isn't dug always has a preview, with the channels and shares that digging it gives.
 
-The keys:
+The voyage:
+- Each dig or filling in that wins a coast is rated as above. A coast's stars never go down, and go up only by a win there that earns them.
+- What's encoded for saving is never refused when it's decoded. It gives back the current coast, and every coast's river, hints and stars, and what its next win would earn.
+- Whatever the file holds, no coast has an unlisted word dug or an old channel missing.
+- The logbook's coasts are just the ten lessons, the current one, and those with stars, a hint or a channel of yours, in order.
+
+The keys, while the help and the logbook are closed:
 - Every letter key adds its letter to the draft, Backspace takes off the last, and Esc clears it.
 - Enter or Space digs any listed word that isn't dug, fills in any dug one that isn't old, and refuses the rest with the right reason. No other channel comes or goes, and a refusal leaves the river and the hints as they were.
 - With nothing typed, Enter goes to the next coast if this one is won, and otherwise stays.
 - ↑ and ↓ go round the dug channels in alphabetical order. ← and → go to the neighboring coast, if there is one. Every coast is kept as it was left, under its own number.
-- Ctrl-R restarts this coast alone. No other key changes the river. While the help is open, no key changes the coast, the river or the draft. A paste changes nothing.
+- Ctrl-R restarts this coast alone. No other key changes the river.
+- On a coast with no hints, ! only warns, a second ! takes the hint, and any other key cancels the warning. On a won coast, ! does nothing.
+- `*` opens the logbook at the current coast.
+
+The keys, on any page:
+- While the help is open, no key changes the coast, the river or the draft. A paste changes nothing.
+- In the logbook, Enter goes to the chosen coast with an empty draft, and Esc or `*` just closes it. ↑ and ↓ change only the choice, and other keys change nothing.
 - No key but ! gives away a hint, and the game quits for none but Ctrl-Q. Ctrl-C is left to the terminal library, which stops the program.
 
-The proofs start from a key or a paste that's been decoded, and stop at the state of the game, before it's drawn. They're about calls that return, so they don't rule out a panic or an endless loop, and those about the keys assume that making a coast succeeds.
+The proofs start from a key or a paste that's been decoded, and stop at the state of the game, before it's drawn. They're about calls that return, so they don't rule out a panic or an endless loop, and those about the keys and the voyage assume that making a coast succeeds.
 
 ## What's checked as it runs
-That a coast's answer has only listed words is checked each time a coast is made.
+That a coast's answer has only listed words is checked each time a coast is made. A logbook's checksum, words, old channels and hints are checked each time it's opened.
 
 ## What's only tested
 - That making a coast succeeds, and how many villages and old channels an invented one has.
 - That a number gives the same puzzle from one version to the next. src/pinned_coasts.txt has the title, answer, shares and old channels of the first 100 coasts and of four distant ones.
 - That the preview of an unfinished word has the shares that it will have when it's finished.
-- What Tab does to the draft, that ! takes a hint and which word it picks, opening and closing the help, that Ctrl-Q quits, and `--coast`.
+- What Tab does to the draft, which word a hint picks, opening and closing the help, that Ctrl-Q quits, and `--coast`.
+- All that touches the file: saving after each move, surviving a kill, a power cut or a failing disk, noticing damage, keeping a second game out, `--save` and `--no-save`.
+- The logbook's total, each row's state, and where ↑ and ↓ move its choice.
+- That starting and opening the logbook each take under a second with 1,000 coasts won.
 - Reading keys and pastes from the terminal, taking Ctrl-H and Ctrl-J as Backspace and Enter, and all that's drawn on the screen.
 
 ## The code
@@ -68,6 +93,7 @@ That a coast's answer has only listed words is checked each time a coast is made
 | villages, coast | Demands, and puzzles that are made from an answer |
 | atlas, survey | The ten lessons, and the invented coasts |
 | attempt, app | The player's moves, and the state of the game |
-| main, view, help | The terminal, the screen and its keys |
+| voyage, save_file | What's saved, and the locked file that holds it |
+| main, view, help, logbook | The terminal, the screen and its keys |
 | picture, layout, riverbed, scenery | The map |
 | proofs/ | The lemmas behind the claims of flow and villages |
