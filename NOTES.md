@@ -3,7 +3,8 @@
 ## Open questions about the spec
 - **What if one word is the beginning of another?** Ending counts as a difference in spelling, so it's a branch of the fork. Car and cart get a half each.
 - **Which channel waters which village?** A village needs one channel of its own that carries exactly its share. Two smaller channels don't add up, and too much is no better than too little. Most villages take any such channel. To make spelling matter, some live on an *old channel*, a word that's dug from the start, and take only that one.
-- **What if the logbook's file can be read, but not written?** The game refuses to start, as it does for one that it can't create, and doesn't play a voyage that could never be saved.
+- **Does taking back a winning move take back its stars?** No. "As if I'd never made it" would lower them, and rule 9 says that they never go down. The river goes back, and the stars stay.
+- **Does taking back a move take back a hint that came after it?** No. A hint isn't a move, and it has been seen, so it stays and later wins there earn ★.
 
 ## Rules that must always hold
 1. Water divides equally at each fork, so car, cat and dog get a quarter, a quarter and a half.
@@ -18,6 +19,8 @@
 10. Quitting and coming back to a saved voyage never changes a coast's river, its hints, its stars, or what its next win would earn.
 11. Whatever the file holds, I never play with an unlisted word dug or an old channel missing.
 12. Killing the game loses at most the move being made, and a file that's refused is left untouched.
+13. Taking back a move leaves exactly the channels and shares that there were just before it.
+14. Ctrl-U never touches another coast.
 
 ## Other rules that a player would notice
 - With no channel dug, the river stops at its source and nobody has a share.
@@ -27,14 +30,17 @@
 - Quitting prints how to come back if the last save failed, or with `--no-save` after the first coast. `--no-save` never shows "Not saved".
 - A save that failed is tried again at each key, and on quitting.
 - If the file is removed or replaced during play, the next move saves this voyage under that name again, unless another running game has it.
+- The game refuses to start with a logbook that can be read but not written.
 - A new logbook can be read only by its owner. If the file is a symbolic link, the link stays.
 - An empty file isn't a logbook. A logbook is damaged if any coast in it has an unlisted word, lacks an old channel, or has a hint that isn't from its answer.
 - Giving both `--save` and `--no-save` exits with 2, like any wrong option. The folder for `--save` has to exist.
 - On a won coast, Enter with nothing typed goes to the next. Digging more there undoes the win.
 - Hints all come from one answer, which may not include the player's words. They take the advice's line, and a restart keeps them.
 - A paste isn't a key, so it doesn't cancel the warning about a hint.
-- A won coast shows the rating of its latest win, which may be below the best one, by its title.
+- A won coast shows the rating of its latest win, which may be below the best one, by its title. If Ctrl-U brings a win back after a hint, that rating is ★.
+- A Ctrl-R that only forgets a filling in is a move, since it changes what the next win earns. Taking it back makes the filling in count again.
+- Choosing the current coast in the logbook, or pressing ← on the first, isn't going to another coast, so the latest move can still be taken back.
 - Entering a word clears the draft, even if the word is refused.
 - Capitals count as small letters. Other characters, and pasted text, are ignored.
 - Ctrl-H counts as Backspace, and Ctrl-J as Enter.
-- The map scrolls to follow the word that's being typed or picked, and stays there once it's entered. Below 64 by 16, it asks for a larger window.
+- The map scrolls to follow the word that's being typed or picked, and stays there once it's entered. It goes to a word that's taken back or put back, and stays put if there's nothing to take back. Below 64 by 16, it asks for a larger window.
