@@ -5,8 +5,18 @@ import ./lexicon { Word }
 import ./villages
 import ./voyage { Voyage }
 
-// What came of the word that was last entered.
-pub type Notice = dug(Text) | filled_in(Text) | refused(Text, Refusal)
+pub type Move = dig(Text) | fill_in(Text) | restart
+
+// A move that can be taken back, and the work as it was just before it.
+pub data Undo { move: Move, before: Attempt }
+
+// What came of the word that was last entered, or of asking to take back a move.
+pub type Notice =
+  | dug(Text)
+  | filled_in(Text)
+  | refused(Text, Refusal)
+  | took_back(Move)
+  | nothing_to_take_back(focus: Text)
 
 // What the next key means. A player who is `warned` has just been told what a hint costs.
 pub type Mode = playing | warned | help | logbook(chosen: CoastNumber)
@@ -20,6 +30,8 @@ pub type App {
   pub mode: Mode = :playing,
   // Whether the latest try at saving the voyage failed.
   pub is_unsaved: Bool = false,
+  // The latest move, until it's taken back or the player leaves this coast. It isn't saved.
+  pub readonly undo: Undo? = none,
   // The other coasts that the player has visited, as they were left.
   set_aside: Map<CoastNumber, Attempt> = Map(),
 }
@@ -27,12 +39,13 @@ pub type App {
   claim @attempt.coast == atlas.coast_at(@number)
   claim every number, attempt in @set_aside { attempt.coast == atlas.coast_at(number) }
   claim not @set_aside.has(@number)
+  claim if @undo is some(undo) { undo.before.coast == @attempt.coast }
   // Nothing that's done on one coast touches another.
   claim every method except [go_to, sail] {
     @number == old @number and identical(@set_aside, old @set_aside)
   }
   // Typing, erasing, finishing or picking a word never changes the river or the hints.
-  claim every pub method except [enter_draft, go_to, sail, restart, ask_for_hint] {
+  claim every pub method except [enter_draft, go_to, sail, restart, take_back, ask_for_hint] {
     @attempt == old @attempt
   }
 
@@ -146,11 +159,12 @@ pub fn App.set_draft(edit self, take draft: Text) {
   @notice = none
 }
 
-// The word that the player is typing or has just entered, whose place the map keeps in sight.
+// The word that's being typed, or was just entered or taken back. The map keeps its place in sight.
 pub fn App.focus(self) -> Text {
   match @notice {
     some(:dug(word) | :filled_in(word) | :refused(word, _)) => word
-    none => @draft
+    some(:took_back(:dig(word) | :fill_in(word)) | :nothing_to_take_back(word)) => word
+    some(:took_back(:restart)) | none => @draft
   }
 }
 
@@ -208,6 +222,7 @@ pub spec fn App.has_entered(self, before: App) -> Bool {
       and @attempt.is_rated_since(before.attempt)
       and every word: Word { now.has(word) == (was.has(word) and word != gone) }
     :refused(_, _) => @attempt == before.attempt
+    :took_back(_) | :nothing_to_take_back(_) => false
   }
 }
 
@@ -223,11 +238,14 @@ pub fn App.enter_draft(edit self) {
 }
 
 fn App.toggle(edit self, word: Str) -> Notice {
+  before = @attempt
   if @attempt.dug.has(word) {
     @attempt.fill_in(word)
+    @undo = Undo { move: :fill_in(word), before }
     :filled_in(word)
   } else {
     @attempt.dig(word)
+    @undo = Undo { move: :dig(word), before }
     :dug(word)
   }
 }
@@ -309,6 +327,7 @@ pub fn App.go_to(edit self, destination: CoastNumber) {
     resumed = @set_aside.swap_remove(destination) else Attempt(atlas.coast_at(destination))
     @set_aside[@number] = replace(edit @attempt, resumed)
     @number = destination
+    @undo = none
   }
 
   @set_draft("")
@@ -389,8 +408,37 @@ pub spec fn App.has_restarted(self, before: App) -> Bool {
 pub fn App.restart(edit self) {
   claim @has_restarted(old self)
 
+  before = @attempt
   @attempt.restart()
+  if @attempt != before { @undo = Undo { move: :restart, before } }
   @set_draft("")
+}
+
+// Whether this is `before` with its latest move undone, and with the hints and stars that it had.
+pub spec fn App.has_taken_back(self, before: App) -> Bool {
+  undo = before.undo else return @notice is some(:nothing_to_take_back(_))
+    and identical(self, App { ..before, notice: @notice, mode: @mode })
+
+  @number == before.number
+    and @attempt.dug.words == undo.before.dug.words
+    and @attempt.dug.shares == undo.before.dug.shares
+    and @attempt.has_filled_in == undo.before.has_filled_in
+    and @attempt.hints == before.attempt.hints
+    and @attempt.stars == before.attempt.stars
+    and @draft == ""
+    and @notice == :took_back(undo.move)
+}
+
+pub fn App.take_back(edit self) {
+  claim @has_taken_back(old self)
+
+  if @undo.take() is some(undo) {
+    @attempt.rewind_to(undo.before)
+    @set_draft("")
+    @notice = :took_back(undo.move)
+  } else {
+    @notice = :nothing_to_take_back(@focus())
+  }
 }
 
 // A coast's first hint costs stars, so it has to be asked for twice.

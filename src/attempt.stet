@@ -197,6 +197,14 @@ pub fn Attempt.restart(edit self) {
   @has_filled_in = false
 }
 
+// Undoes the moves since `earlier`. Hints have been seen and stars never go down, so those stay.
+pub fn Attempt.rewind_to(edit self, earlier: Attempt) {
+  proved require earlier.coast == @coast
+
+  @dug = earlier.dug
+  @has_filled_in = earlier.has_filled_in
+}
+
 // Whether the player has been shown this word of the answer.
 spec fn Attempt.knows(self, word: Word) -> Bool {
   @hints.has(word) or villages.is_settled(@coast.villages, word)

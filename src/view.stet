@@ -63,7 +63,7 @@ fn usual_form(event: tui.Event) -> tui.Event {
   }
 }
 
-// What the keys that dig, pick, sail and restart have to do, in play.
+// What the keys that dig, pick, sail, restart and take back have to do, in play.
 spec fn obeys(event: tui.Event, before: App, after: App) -> Bool {
   match event {
     :key(:enter, _) => if before.draft == "" and before.attempt.is_won() {
@@ -77,6 +77,7 @@ spec fn obeys(event: tui.Event, before: App, after: App) -> Bool {
     :key(:up, _) => after.has_picked(before, :previous) and after.attempt == before.attempt
     :key(:down, _) => after.has_picked(before, :next) and after.attempt == before.attempt
     :key(:char('r'), :ctrl) => after.has_restarted(before)
+    :key(:char('u'), :ctrl) => after.has_taken_back(before)
     :key(:char('*'), :plain) => after.is_paused_at(before) and after.mode == :logbook(before.number)
     // No other key changes the river.
     else => after.number == before.number and after.attempt.dug == before.attempt.dug
@@ -164,6 +165,7 @@ fn handle_play_key(edit game: App, event: tui.Event) -> Bool {
     :key(:char('?'), :plain) => game.mode = :help
     :key(:char('*'), :plain) => game.mode = :logbook(game.number)
     :key(:char('r'), :ctrl) => game.restart()
+    :key(:char('u'), :ctrl) => game.take_back()
     :key(:char('!'), :plain) => game.ask_for_hint()
     :key(:enter, _) if game.draft.is_empty() and game.attempt.is_won() => game.sail(:next)
     :key(:enter, _) | :key(:char(' '), :plain) => game.enter_draft()
@@ -317,6 +319,10 @@ fn report(notice: Notice) -> Run {
     :dug(word) => Run { text: "Dug “{word}”.", style: faint }
     :filled_in(word) => Run { text: "Filled in “{word}”.", style: faint }
     :refused(word, refusal) => Run { text: "“{word}” {excuse(refusal)}.", style: bad }
+    :took_back(:dig(word)) => Run { text: "Took back “{word}”.", style: faint }
+    :took_back(:fill_in(word)) => Run { text: "Put back “{word}”.", style: faint }
+    :took_back(:restart) => Run { text: "Took back the restart.", style: faint }
+    :nothing_to_take_back(_) => Run { text: "Nothing to take back.", style: bad }
   }
 }
 

@@ -5,6 +5,7 @@ const up = "\x1b[A"
 const down = "\x1b[B"
 const right = "\x1b[C"
 const left = "\x1b[D"
+const undo = "\x15"
 
 // Returns the game, and the text on the screen, after these keys are typed.
 fn play(keys: Str, coast: Int, size: (Int, Int)) -> (App, Text) {
@@ -136,6 +137,7 @@ test "any other key cancels the warning, and does its usual job" {
     "**",
     up,
     right,
+    undo,
     delete,
   )
   expect screen_after("!" + key, coast: 4) == screen_after(key, coast: 4)
@@ -494,6 +496,99 @@ test "every page has room to say that the voyage isn't saved" {
   })
 
   expect frame.text().contains("Not saved") and not frame.text().contains("…")
+}
+
+// Each channel and its share after these keys, as in "car 1/2, dog 1/2".
+fn river_after(keys: Str, coast: Int = 1) -> Text {
+  dug = play(keys, coast, (80, 24)).0.attempt.dug
+  List.filled_by(dug.words.size, at => "{dug.words[at]} {dug.shares[at]}").join(", ")
+}
+
+const no_move = "Nothing to take back."
+
+test "a dig that's taken back costs nothing" {
+  keys = "car cow {undo}"
+  screen = screen_after(keys)
+  expect row_with(screen, "> ").contains("Took back “cow”.") and screen.contains("car   all")
+  expect verdict(screen_after(keys + "cat dog ")) == "★★★"
+}
+
+test "a filling in or a restart that's taken back costs nothing" {
+  (slip, message) = each(("sea ", "Put back “sea”."), ("\x12\x12", "Took back the restart."))
+  keys = "sea rain {slip}{undo}"
+  expect row_with(screen_after(keys, coast: 3), "> ").contains(message)
+  expect river_after(keys, coast: 3) == "rain 1/4, river 1/4, sea 1/2"
+  expect verdict(screen_after(keys + "rock ", coast: 3)) == "★★★"
+}
+
+test "only the latest move can be taken back, and only once" {
+  expect river_after("cow cow owl {undo}") == ""
+  keys = "cow cow owl {undo}ca{undo}"
+  expect row_with(screen_after(keys), "> ca ").contains(no_move) and river_after(keys) == ""
+  expect verdict(screen_after(keys + "r cat dog ")) == "★★ as a channel was filled in."
+}
+
+test "a move can be taken back after a refusal, the help and the logbook" {
+  keys = "eel fen zzz ?{undo}\x1b*{undo}\x1b"
+  expect river_after(keys, coast: 2) == "eel 1/2, fen 1/2"
+  (game, screen) = play("{keys}mu{undo}", 2, (80, 24))
+  expect screen.contains("eel   all") and game.draft == ""
+}
+
+test "Ctrl-U does nothing in the help or the logbook, even if they're scrolled" {
+  keys = each("", "car ca") + each("?", "*") + down.repeat(3)
+  size = (64, each(10, 16))
+  then = each("", "\x1b")
+  expect screen_after(keys + undo + then, size: size) == screen_after(keys + then, size: size)
+}
+
+test "a key that makes no move and stays on the coast doesn't use up the chance" {
+  key = each(" ", "\r", "s\t", "\x7f", "\x1b", "!", "*\r", up, down, left, pasted(undo))
+  expect screen_after("car cow {key}{undo}") == screen_after("car cow {undo}")
+}
+
+test "entering an old channel isn't a move" {
+  expect screen_after("sea river {undo}", coast: 3) == screen_after("sea {undo}", coast: 3)
+}
+
+test "going to another coast uses up the chance" {
+  away = "car " + each(right, "*{down}\r") + undo
+  expect screen_after(away).contains(no_move) and river_after(away) == ""
+  back = screen_after(away + left + undo)
+  expect back.contains(no_move) and back.contains("car   all")
+  expect screen_after("car cat dog \r{left}{undo}").contains(no_move)
+}
+
+test "a restart is a move only if it has more than the draft to reset" {
+  expect screen_after(each("", "se", "!!") + "\x12{undo}", coast: 3).contains(no_move)
+  keys = "cow cow \x12ca\x12{undo}"
+  expect screen_after(keys).contains("Took back the restart.")
+  expect verdict(screen_after(keys + "car cat dog ")) == "★★ as a channel was filled in."
+}
+
+test "taking back a winning move undoes the win, and keeps its stars" {
+  (keys, stars) = each(("car cat dog ", 3), ("ant bee car cat bee ", 2))
+  screen = screen_after(keys + undo)
+  expect not screen.contains("Every village") and title_stars(screen) == stars
+}
+
+test "a win that's brought back earns no more than it did" {
+  slip = each("zebra ", "dog ", "\x12", "\x12{undo}")
+  screen = screen_after("cow cow car cat dog {slip}{undo}", size: (64, 16))
+  expect verdict(screen) == "★★ as a channel was filled in." and title_stars(screen) == 2
+  expect screen.contains("Press Enter to sail on.")
+}
+
+test "a hint outlasts taking back the move before it" {
+  expect screen_after("cow !!{undo}\x1b") == screen_after("!!")
+  expect title_stars(screen_after("cow !!{undo}car cat dog ")) == 1
+  won_again = screen_after("car cat dog cow !!{undo}")
+  expect verdict(won_again) == "★ as a hint was taken." and title_stars(won_again) == 3
+}
+
+test "a crowded map goes to a word that's taken back or put back, and stays there" {
+  keys = each("", "zoo ") + "a" + undo.repeat(each(1, 2))
+  expect screen_after(crowd + keys, size: (64, 16)).contains("yak   1/")
 }
 
 // A plain model of the work on one coast.
