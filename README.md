@@ -26,9 +26,12 @@ It looks best in 256 colors, in a window of at least 80 by 24.
 | ! | Show a word of one answer. A coast's first hint takes two presses |
 | * | Open the logbook, where ↑ ↓ and Enter choose a coast |
 | ? | Show the help |
+| Ctrl-U | Take back the latest dig, filling in or restart |
 | Ctrl-R, Ctrl-Q | Restart this coast, quit |
 
 A village marked ⌂ moves to any channel that has its share. One marked ♜ lives on an old channel, which you can't fill in, so you have to branch off that word in just the right places. If a village's channel has scrolled out of sight, an arrow points the way, as in ♜↑.
+
+Ctrl-U takes back only your latest move, and only once. You can use it until you make another move, go to another coast or quit. A slip that's taken back costs no star. Stars that you've earned and hints that you've seen stay.
 
 ## Stars and the logbook
 A win earns ★ if you've ever taken a hint on that coast, ★★ if you've filled in a channel there since it started or last restarted, and otherwise ★★★. Each coast keeps its best. The logbook has your total, and lists the lessons, the current coast and every coast that you've begun.

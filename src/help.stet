@@ -14,8 +14,8 @@ pub const rules = """
   you filled in a channel since it (re)started, or else ★★★.
 
   Enter or Space  dig or fill in  *       open the logbook
-  Tab  finish the word            Esc     clear the word
-  ↑ ↓  pick a dug channel         ← →     previous/next coast
+  Tab/Esc  finish/clear the word  ← →     previous/next coast
+  ↑ ↓  pick a dug channel         Ctrl-U  take back last move
   !    show a word of one answer  Ctrl-R  restart this coast
   """
 
