@@ -344,6 +344,7 @@ const moves: List<Text> = [
   "\r",
   "\x7f",
   "\x12",
+  undo,
   "!",
   "?",
   up,
@@ -619,25 +620,34 @@ fn Ledger.enter(edit self, coast: Int, word: Str) {
 }
 
 test "stars follow a plain model, through any moves and any quitting" (choices: [u8; 60]) {
-  steps = ["car", "cat", "dog", "car", "cat", "dog", "eel", "!", "!", "\x12", "sail", "quit"]
+  steps = ["car", "cat", "dog", "car", "cat", "dog", "eel", "!", "!", "\x12", undo, "sail", "quit"]
   var game = App(1), ledgers = List.filled(2, Ledger { words: [] }), coast = 1, was_warned = false
+  var before_move: Ledger? = none
   for choice in choices {
     step = steps[choice % steps.size]
     edit ledger = ledgers[coast - 1]
     asks = step == "!" and not ledger.wins(coast)
     if asks and was_warned { ledger.is_hinted = true }
     was_warned = asks
+    if step is "sail" | "quit" { before_move = none }
 
     var keys: Text = step
     match step {
       "!" => {}
-      "\x12" => ledger = Ledger { ..ledger, words: [], has_filled_in: false }
+      "\x12" => {
+        if not ledger.words.is_empty() or ledger.has_filled_in { before_move = ledger }
+        ledger = Ledger { ..ledger, words: [], has_filled_in: false }
+      }
+      "\x15" => if before_move.take() is some(earlier) {
+        ledger = Ledger { ..earlier, is_hinted: ledger.is_hinted, best: ledger.best }
+      }
       "sail" => (keys, coast) = (if coast == 1 { "*{down}\r" } else { left }, 3 - coast)
       "quit" => {
         game = App.resume(voyage.decode(voyage.encode(game.voyage()))) else panic("it was refused")
         keys = ""
       }
       else => {
+        before_move = ledger
         ledger.enter(coast, step)
         keys += " "
       }
