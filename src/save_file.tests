@@ -9,6 +9,7 @@ import ./main
 
 const home_file = "/here/.delta-of-words"
 const left = "\x1b[D"
+const undo = "\x15"
 
 fn on_machine(scene: fn()) {
   scenarios.run(main.main, autostart: false, settings: ["HOME=/here"], scene)
@@ -85,6 +86,29 @@ test "a hint outlasts a restart and quitting" with scenarios {
     second = start("", "dig just: seal")
     press(second, "seal ", "! ★ as a hint was taken")
     press(second, "*", "Where one word ends and another goes on, that's a fork too.")
+  })
+}
+
+test "taking back a move is saved at once, and the chance to do so isn't" with scenarios {
+  on_machine(() => {
+    first = start("", "Coast 1:")
+    press(first, "car cow {undo}", "Took back “cow”.")
+    quit_or_kill(first)
+    second = start("", "car   all")
+    press(second, "cat ", "Dug “cat”")
+    expect quit(second) == ""
+    third = start("", "cat   1/2")
+    press(third, undo, "Nothing to take back.")
+    press(third, "dog ", "Every village has its share! ★★★")
+  })
+}
+
+test "a filling in that was taken back costs no star after quitting" with scenarios {
+  on_machine(() => {
+    first = start("", "Coast 1:")
+    press(first, "car car {undo}", "Put back “car”.")
+    quit_or_kill(first)
+    press(start("", "car   all"), "cat dog ", "Every village has its share! ★★★")
   })
 }
 

@@ -50,6 +50,12 @@ fn crowd_the_first_coast(terminal: net.Conn, edit screen: tui.Pane) {
   terminal.add("b\t\rc\t\rp\t\rs\t\r".repeat(25).bytes)
   terminal.add("zebra\r".bytes)
   wait_for(terminal, edit screen, "zebra 1/6")
+
+  // Ctrl-U has to reach the game, though a terminal usually takes it to erase the line.
+  terminal.add("\x12\x15".bytes)
+  wait_for(terminal, edit screen, "Took back the restart.")
+  terminal.add("zebra".bytes)
+  wait_for(terminal, edit screen, "zebra 1/6")
 }
 
 fn save_a_thousand_wins() {
@@ -88,5 +94,8 @@ fn main() {
     terminal.add("*abcdefghijklmnopqrst".bytes)
     wait_for(terminal, edit screen, "> abcdefghijklmnopqrst")
     lap(edit since, "typing 20 letters")
+    terminal.add("\x12\x15".bytes)
+    wait_for(terminal, edit screen, "Took back the restart.")
+    lap(edit since, "taking back a restart")
   })
 }
