@@ -229,6 +229,7 @@ pub spec fn App.has_entered(self, before: App) -> Bool {
 // Digs the draft, or fills it in if it's dug already.
 pub fn App.enter_draft(edit self) {
   claim @has_entered(old self)
+  claim @tracks_move_since(old self)
 
   if @draft.is_empty() { return }
   word = @draft
@@ -407,11 +408,30 @@ pub spec fn App.has_restarted(self, before: App) -> Bool {
 
 pub fn App.restart(edit self) {
   claim @has_restarted(old self)
+  claim @tracks_move_since(old self)
 
   before = @attempt
   @attempt.restart()
   if @attempt != before { @undo = Undo { move: :restart, before } }
   @set_draft("")
+}
+
+// Whether `move` is a true account of the change since `before`.
+spec fn App.has_made(self, before: App, move: Move) -> Bool {
+  match move {
+    :dig(word) => @has_entered(before) and @notice == :dug(word)
+    :fill_in(word) => @has_entered(before) and @notice == :filled_in(word)
+    :restart => @has_restarted(before)
+  }
+}
+
+// Whether the latest move on this visit to the coast is the one that can be taken back. A move is
+// known here by what it changes, whichever key made it.
+pub spec fn App.tracks_move_since(self, before: App) -> Bool {
+  if @number != before.number { return @undo is none }
+  (was, now) = (before.attempt, @attempt)
+  if now.dug == was.dug and now.has_filled_in == was.has_filled_in { return @undo == before.undo }
+  @undo is some(undo) and undo.before == was and @has_made(before, undo.move)
 }
 
 // Whether this is `before` with its latest move undone, and with the hints and stars that it had.

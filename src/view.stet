@@ -116,6 +116,13 @@ fn handle_key(edit game: App, event: tui.Event) -> Bool {
   claim game.keeps_work_of(old game)
   claim if event is :paste(_) { identical(game, old game) }
 
+  // Only the latest move can be taken back, and only once. No stray key uses up the chance.
+  claim if event is :key(:char('u'), :ctrl) and old game.mode is :playing | :warned {
+    game.undo is none
+  } else {
+    game.tracks_move_since(old game)
+  }
+
   // No letter is taken for a shortcut, so every word can be typed.
   claim if old game.mode is :playing | :warned { spells(event, old game.draft, game.draft) }
 
