@@ -64,7 +64,10 @@ The keys, while the help and the logbook are closed:
 - Enter or Space digs any listed word that isn't dug, fills in any dug one that isn't old, and refuses the rest with the right reason. No other channel comes or goes, and a refusal leaves the river and the hints as they were.
 - With nothing typed, Enter goes to the next coast if this one is won, and otherwise stays.
 - ↑ and ↓ go round the dug channels in alphabetical order. ← and → go to the neighboring coast, if there is one. Every coast is kept as it was left, under its own number.
-- Ctrl-R restarts this coast alone. No other key changes the river.
+- Ctrl-R restarts this coast alone.
+- Ctrl-U leaves exactly the channels and shares that there were just before the latest move, and a filling in counts against the next win only if it did then. It clears the draft, keeps the stars and hints, and never touches another coast. With no move to take back, it leaves the coast and the draft alone.
+- Every dig, filling in, and restart with more than the draft to reset can be taken back, once. Only another move or going to another coast uses up that chance.
+- No other key changes the river.
 - On a coast with no hints, ! only warns, a second ! takes the hint, and any other key cancels the warning. On a won coast, ! does nothing.
 - `*` opens the logbook at the current coast.
 
@@ -82,8 +85,8 @@ That a coast's answer has only listed words is checked each time a coast is made
 - That making a coast succeeds, and how many villages and old channels an invented one has.
 - That a number gives the same puzzle from one version to the next. src/pinned_coasts.txt has the title, answer, shares and old channels of the first 100 coasts and of four distant ones.
 - That the preview of an unfinished word has the shares that it will have when it's finished.
-- What Tab does to the draft, which word a hint picks, opening and closing the help, that Ctrl-Q quits, and `--coast`.
-- All that touches the file: saving after each move, surviving a kill, a power cut or a failing disk, noticing damage, keeping a second game out, `--save` and `--no-save`.
+- What Tab does to the draft, which word a hint picks, opening and closing the help, that Ctrl-Q quits, that there's nothing to take back after quitting, and `--coast`.
+- All that touches the file: saving after each move and each taking back, surviving a kill, a power cut or a failing disk, noticing damage, keeping a second game out, `--save` and `--no-save`.
 - The logbook's total, each row's state, and where ↑ and ↓ move its choice.
 - That starting and opening the logbook each take under a second with 1,000 coasts won.
 - Reading keys and pastes from the terminal, taking Ctrl-H and Ctrl-J as Backspace and Enter, and all that's drawn on the screen.
