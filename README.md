@@ -55,7 +55,7 @@ The puzzles:
 
 The voyage:
 - Each dig or filling in that wins a coast is rated as above. A coast's stars never go down, and go up only by a win there that earns them.
-- What's encoded for saving is never refused when it's decoded. It gives back the current coast, and every coast's river, hints and stars, and what its next win would earn.
+- A saved voyage is never refused, if its bytes come back unchanged to a game with the same coasts and word list. You're on the same coast, and every coast has the same river, hints and stars, and would earn the same for its next win.
 - Whatever the file holds, no coast has an unlisted word dug or an old channel missing.
 - The logbook's coasts are just the ten lessons, the current one, and those with stars, a hint or a channel of yours, in order.
 
@@ -65,18 +65,20 @@ The keys, while the help and the logbook are closed:
 - With nothing typed, Enter goes to the next coast if this one is won, and otherwise stays.
 - ↑ and ↓ go round the dug channels in alphabetical order. ← and → go to the neighboring coast, if there is one. Every coast is kept as it was left, under its own number.
 - Ctrl-R restarts this coast alone.
-- Ctrl-U leaves exactly the channels and shares that there were just before the latest move, and a filling in counts against the next win only if it did then. It clears the draft, keeps the stars and hints, and never touches another coast. With no move to take back, it leaves the coast and the draft alone.
-- Every dig, filling in, and restart with more than the draft to reset can be taken back, once. Only another move or going to another coast uses up that chance.
-- No other key changes the river.
+- Ctrl-U can take back the latest move, once. A move is a dig, a filling in, or a restart that resets more than the draft. While the game runs, only another move or going to another coast uses up that chance.
+- Taking back a move leaves exactly the channels and shares that there were just before it, and the next win is rated as if you'd never made it. The draft is cleared, and stars and hints stay.
+- Ctrl-U never touches another coast. With no move to take back, it leaves this coast and the draft alone too.
+- No key but Enter, Space, Ctrl-R and Ctrl-U changes a river.
 - On a coast with no hints, ! only warns, a second ! takes the hint, and any other key cancels the warning. On a won coast, ! does nothing.
 - `*` opens the logbook at the current coast.
 
 The keys, on any page:
 - While the help is open, no key changes the coast, the river or the draft. A paste changes nothing.
 - In the logbook, Enter goes to the chosen coast with an empty draft, and Esc or `*` just closes it. ↑ and ↓ change only the choice, and other keys change nothing.
-- No key but ! gives away a hint, and the game quits for none but Ctrl-Q. Ctrl-C is left to the terminal library, which stops the program.
+- No key but ! gives away a hint.
+- No key but Ctrl-Q makes the game quit. Ctrl-C and Ctrl-Z are outside the proofs, and stop or suspend the program as usual.
 
-The proofs start from a key or a paste that's been decoded, and stop at the state of the game, before it's drawn. They're about calls that return, so they don't rule out a panic or an endless loop, and those about the keys and the voyage assume that making a coast succeeds.
+These rules are proved for the game as it's held in memory. Handing it the key that you pressed, the saving that follows each key, and drawing the screen are only tested. So it isn't proved that your work reaches the file or stays there, and it can be lost if the file is removed or replaced during play. The proofs don't rule out a crash or an endless loop, and those about the keys and the voyage assume that making a coast succeeds.
 
 ## What's checked as it runs
 That a coast's answer has only listed words is checked each time a coast is made. A logbook's checksum, words, old channels and hints are checked each time it's opened.
@@ -89,7 +91,7 @@ That a coast's answer has only listed words is checked each time a coast is made
 - All that touches the file: saving after each move and each taking back, surviving a kill, a power cut or a failing disk, noticing damage, keeping a second game out, `--save` and `--no-save`.
 - The logbook's total, each row's state, and where ↑ and ↓ move its choice.
 - That starting and opening the logbook each take under a second with 1,000 coasts won.
-- Reading keys and pastes from the terminal, taking Ctrl-H and Ctrl-J as Backspace and Enter, and all that's drawn on the screen.
+- Reading keys and pastes from the terminal and handing them to the game, taking Ctrl-H and Ctrl-J as Backspace and Enter, and all that's drawn on the screen.
 
 ## The code
 | In src/ | What it has |
