@@ -26,3 +26,34 @@ NOTES.md or README.md allows each of these, but each could hurt a player. The wo
 ### Too small to count
 - A kill during a save can leave a hidden `.NAME.….saving~` file beside the logbook.
 - `--save /dev/tty` waits for input until Ctrl-C, and isn't refused at once.
+
+## 2027-01-08, at ade01ab
+A second look, where the review above didn't go. **One small bug found.**
+
+### Bug: the game starts with a logbook that it can never save, if its folder is read-only
+- **Input.** Dig car on coast 1 and quit. Run `chmod 555` on the logbook's folder, and start again. Dig cat and dog, and quit. Root ignores file modes, so as root, start the game with `setpriv --bounding-set=-dac_override,-dac_read_search tmp/main`.
+- **The right answer.** It refuses to start, with one line and exit code 1. NOTES.md says "The game refuses to start with a logbook that can be read but not written", and TICKET.md confirms that. The reason that was put to the owner, in NOTES.md at c465e60, was that it "doesn't play a voyage that could never be saved". The game does refuse a read-only file, and a new logbook in this same folder.
+- **What it did.** It started with no warning. "Not saved" showed from the first move on, and no save succeeded. It gave ★★★ for the win, said on quitting that the folder isn't writable, and exited with 0. The next start had only car, and 0 stars.
+
+### What I tried
+All of it was on the built program.
+- Read-only files and folders, before and during play, and a limit on file size. Once saving worked again, Ctrl-Q, Ctrl-C, SIGTERM, SIGHUP and closing the terminal each saved the unsaved move.
+- About 200 runs with a system call made to fail by `strace`: a full disk, I/O errors, no locks, no file handles, and kills in the middle of a save. The logbook always opened afterward, and every move that was shown without "Not saved" was in it. I also quit during a slow save, and typed while the terminal was stalled.
+- Four games racing to create one file, 100 times. Just one played each time. Hard links, `..` after a link, a renamed working folder, and leftovers under the temporary file's name did no harm.
+- 3,000 altered logbooks with a correct checksum. None caused a panic, and the 2,989 that were refused were left untouched. A logbook from before Ctrl-U was added still opens.
+- 600 maps of up to 12 words, from 64 to 200 columns wide. Every letter and word was in its right place.
+- 20,000 coasts between 3,001 and the largest number. Each has nine demands that add up, and none starts won.
+- Winning 2,000 coasts by their hints, at 64 by 16. That voyage starts in 0.35 s, and a move takes about 0.01 s.
+- Other terminal types and key encodings, keys typed after quitting, odd options, and piped or closed input and output.
+
+I didn't try a real power cut or a network file system.
+
+### For the owner to decide
+**Just quitting a game that says "Not saved" can wipe out another game's stars.** This is item 1 above by another road. NOTES.md allows it, since a failed save is tried again on quitting, but rule 9 says that stars never go down. Should a game refuse to save over a voyage that it didn't write?
+- Leave game A running, and remove its file. Start game B and win coast 1. Dig cow in A, which says "Not saved". Quit B, and then A. Both print nothing and exit with 0, and B's ★★★ are gone.
+- It can also happen with nobody touching the file, though I saw that only with a planted fault. Start A on an existing logbook under `strace -f -o /dev/null -e inject=flock:error=ENOLCK:when=3`, and dig car, which says "Not saved". B now starts, though A is still running. Dig cat and dog in B, and quit B and then A. The next start has 0 stars.
+
+### Too small to count
+- In a window that's too short for the help, Page Down scrolls it but ↓ doesn't, and nothing says so.
+- If a terminal doesn't mark pastes, pasted text is played as keys. "wow!! a cat " takes a hint and digs cat.
+- With piped input, the refusal is obscure: "can't use the terminal: the path or the operation is invalid".
