@@ -3,8 +3,6 @@
 ## Open questions about the spec
 - **What if one word is the beginning of another?** Ending counts as a difference in spelling, so it's a branch of the fork. Car and cart get a half each.
 - **Which channel waters which village?** A village needs one channel of its own that carries exactly its share. Two smaller channels don't add up, and too much is no better than too little. Most villages take any such channel. To make spelling matter, some live on an *old channel*, a word that's dug from the start, and take only that one.
-- **Does taking back a winning move take back its stars?** No. "As if I'd never made it" would lower them, and rule 9 says that they never go down. The river goes back, and the stars stay.
-- **Does taking back a move take back a hint that came after it?** No. A hint isn't a move, and it has been seen, so it stays and later wins there earn ★.
 
 ## Rules that must always hold
 1. Water divides equally at each fork, so car, cat and dog get a quarter, a quarter and a half.
@@ -38,6 +36,7 @@
 - Hints all come from one answer, which may not include the player's words. They take the advice's line, and a restart keeps them.
 - A paste isn't a key, so it doesn't cancel the warning about a hint.
 - A won coast shows the rating of its latest win, which may be below the best one, by its title. If Ctrl-U brings a win back after a hint, that rating is ★.
+- A win that's taken back keeps its stars, and a hint that came after the move stays.
 - A Ctrl-R that only forgets a filling in is a move, since it changes what the next win earns. Taking it back makes the filling in count again.
 - Choosing the current coast in the logbook, or pressing ← on the first, isn't going to another coast, so the latest move can still be taken back.
 - Entering a word clears the draft, even if the word is refused.
