@@ -9,6 +9,7 @@ import ./main
 
 const home_file = "/here/.delta-of-words"
 const left = "\x1b[D"
+const right = "\x1b[C"
 const undo = "\x15"
 
 fn on_machine(scene: fn()) {
@@ -56,6 +57,18 @@ fn expect_refused(file: Str, reason: Str) {
   expect run_command("--save {file}") == CommandResult { exit_code: 1, stderr }
   expect read_file_bytes(file) == before
 }
+
+fn rename(from: Path, to: Path) {
+  main_host().run_function(() => io.rename(from, to) catch e { panic("{e}") })
+}
+
+// Changes the file "log" as another program might: in place, or by renaming a new file over it.
+fn overwrite_log(contents: [u8], is_in_place: Bool) {
+  write_file(if is_in_place { "log" } else { "new" }, contents)
+  if not is_in_place { rename("new", "log") }
+}
+
+fn contents_of(file: Str) -> List<u8> { read_file_bytes(file) else panic("{file} is missing") }
 
 test "a plain start resumes the voyage, without the draft" with scenarios {
   on_machine(() => {
@@ -142,7 +155,7 @@ test "a file that can't be used is named, and left as it is" with scenarios {
   on_machine(() => {
     game = start("--save real", "Coast 1:")
     press(game, "car cat dog \reel ", "Dug “eel”")
-    real = read_file_bytes("real") else panic("nothing was saved")
+    real = contents_of("real")
     write_file("half", real[..real.size / 2])
     expect_refused("half", "the logbook is damaged")
     write_file("other", each("", "hello", "hello, this is longer than the signature"))
@@ -231,11 +244,11 @@ test "a game whose file was removed doesn't save over another running game's" wi
 test "a game keeps its file through a time when that's out of reach" with scenarios {
   on_machine(() => {
     game = start("--save log", "Coast 1:")
-    main_host().run_function(() => io.rename("log", "away") catch e { panic("{e}") })
+    rename("log", "away")
     set_disk_fault(:full)
     press(game, "car ", "Not saved")
     set_disk_fault(:ok)
-    main_host().run_function(() => io.rename("away", "log") catch e { panic("{e}") })
+    rename("away", "log")
     expect_refused("log", "it's in use by another game")
   })
 }
@@ -259,5 +272,57 @@ test "whatever fails, the file opens, with every move that was shown as saved" w
 
     resumed = screen_of(start("", "Coast 1:"))
     for word in shown { expect resumed.contains("{word}   ") }
+  })
+}
+
+test "a backup that's restored during play isn't saved over" with scenarios {
+  on_machine(() => {
+    earlier = start("--save backup", "Coast 1:")
+    press(earlier, "car cat dog {right}{right}{right}seal ", "Dug “seal”")
+    _ = quit(earlier)
+    game = start("--save log", "Coast 1:")
+    overwrite_log(contents_of("backup"), is_in_place: each(true, false))
+    press(game, right, "Coast 2: Three Ways   Not saved")
+    _ = quit(game)
+    expect contents_of("log") == contents_of("backup")
+    press(start("--save log", "Coast 4:"), "*", "Logbook: 6 stars")
+  })
+}
+
+test "saving goes on once an exact copy is put back" with scenarios {
+  on_machine(() => {
+    game = start("--save log", "Coast 1:")
+    press(game, "car ", "Dug “car”")
+    kept = contents_of("log")
+    write_file("log", "hello")
+    press(game, "cat ", "Not saved")
+    expect contents_of("log") == "hello".bytes
+    overwrite_log(kept, is_in_place: false)
+    press(game, "dog ", "Dug “dog”")
+    expect not screen_of(game).contains("Not saved") and quit(game) == ""
+    _ = start("--save log", "Every village has its share! ★★★")
+  })
+}
+
+test "the stars that a second game won aren't saved over" with scenarios {
+  on_machine(() => {
+    first = start("--save log", "Coast 1:")
+    if each(false, true) {
+      remove_file("log")
+    } else {
+      overwrite_log(contents_of("log"), is_in_place: false)
+    }
+
+    second = start("--save log", "Coast 1:")
+    press(second, "car cat dog ", "★★★")
+    won = contents_of("log")
+    second_quits = each(0..3)
+    if second_quits == 0 { expect quit(second) == "" }
+    press(first, "cow ", "Not saved")
+    if second_quits == 1 { expect quit(second) == "" }
+    _ = quit(first)
+    if second_quits == 2 { expect quit(second) == "" }
+    expect contents_of("log") == won
+    _ = start("--save log", "Every village has its share! ★★★")
   })
 }
