@@ -1,11 +1,13 @@
 // These tests run whole games, one after another or side by side, on a simulated machine.
 import file_details
+import random
 import extra/tui
 import server/scenarios {
   CommandResult, HostProcess, becomes_true, main_host, read_file_bytes, remove_file, run_command,
   set_disk_fault, start_command, write_file,
 }
 import ./main
+import ./atlas { CoastNumber }
 
 const home_file = "/here/.delta-of-words"
 const left = "\x1b[D"
@@ -324,5 +326,108 @@ test "the stars that a second game won aren't saved over" with scenarios {
     if second_quits == 2 { expect quit(second) == "" }
     expect contents_of("log") == won
     _ = start("--save log", "Every village has its share! ★★★")
+  })
+}
+
+// A plain model of two games that share the file "log" with other programs. The games only sail, so
+// a coast's number stands for a whole voyage.
+type Seat = first | second
+type Contents = hello | logbook(coast: CoastNumber)
+
+type Voyager { process: HostProcess, coast: CoastNumber, own: Contents, is_unsaved: Bool = false }
+
+type Model { file: Contents? = none, holder: Seat? = none, games: Map<Seat, Voyager> = Map() }
+
+fn Contents.encoded(self) -> List<u8> {
+  match self {
+    :hello => copy "hello".bytes
+    :logbook(current) => voyage.encode(Voyage { current, records: Map() })
+  }
+}
+
+// Starts this seat's game if it isn't running. Returns false if it's refused.
+fn Model.embark(edit self, seat: Seat) -> Bool {
+  if @games.has(seat) { return true }
+  found = @file else Contents.logbook(1)
+  if @holder is none and found is :logbook(coast) {
+    @games[seat] = Voyager { process: start("--save log", "Coast {coast}:"), coast, own: found }
+    (@file, @holder) = (found, seat)
+    return true
+  }
+
+  expect_refused(
+    "log",
+    if @holder is none { "it isn't a logbook" } else { "it's in use by another game" },
+  )
+  false
+}
+
+fn Model.save(edit self, seat: Seat, is_disk_full: Bool) {
+  edit game = @games.get(seat) else panic("it isn't running")
+  is_own = @file == game.own and (@holder is none or @holder == seat)
+  if is_own { @holder = seat }
+  game.is_unsaved = is_disk_full or not (is_own or @file is none)
+  if game.is_unsaved { return }
+  game.own = :logbook(game.coast)
+  (@file, @holder) = (game.own, seat)
+}
+
+fn Model.press(edit self, seat: Seat, key: Str, is_disk_full: Bool) {
+  if not @embark(seat) { return }
+  edit game = @games.get(seat) else panic("it has just embarked")
+  set_disk_fault(if is_disk_full { :full } else { :ok }, optional: true)
+  game.process.type_text(key)
+  scenarios.wait(150ms)
+  set_disk_fault(:ok)
+  if key == right { game.coast += 1 }
+  if key == right or game.is_unsaved { @save(seat, is_disk_full) }
+}
+
+fn Model.leave(edit self, seat: Seat) {
+  game = @games.get(seat) else return
+  if game.is_unsaved { @save(seat, is_disk_full: false) }
+  _ = quit(game.process)
+  if @holder == seat { @holder = none }
+  _ = @games.swap_remove(seat)
+}
+
+fn Model.remove(edit self) {
+  remove_file("log")
+  (@file, @holder) = (none, none)
+}
+
+fn Model.overwrite(edit self, contents: Contents, is_in_place: Bool) {
+  overwrite_log(contents.encoded(), is_in_place)
+  @file = contents
+  if not is_in_place { @holder = none }
+}
+
+fn Model.take_random_step(edit self, edit rng: random.Rng) {
+  seat = Seat.all[rng.below(2)]
+  is_in_place = rng.below(2) == 0
+  match rng.below(12) {
+    0..=3 => @press(seat, right, is_disk_full: rng.below(3) == 0)
+    4 => @press(seat, "x", is_disk_full: false)
+    5 | 6 => @leave(seat)
+    7 => @remove()
+    8 => @overwrite(:hello, is_in_place)
+    9 => @overwrite(:logbook(1 + rng.below(3)), is_in_place)
+    else => if @games.get(seat) is some(game) { @overwrite(game.own, is_in_place) }
+  }
+}
+
+test "whoever changes the file, the games do as a plain model does" with scenarios {
+  set_time_limit(120s)
+  on_machine(() => {
+    var model = Model {}, rng = random.new(each(0..8))
+    for _ in 0..100 {
+      model.take_random_step(edit rng)
+      expect read_file_bytes("log") == model.file?.encoded()
+      for _, game in model.games {
+        screen = screen_of(game.process)
+        expect screen.contains("Coast {game.coast}:")
+        expect screen.contains("Not saved") == game.is_unsaved
+      }
+    }
   })
 }
