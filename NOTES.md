@@ -19,6 +19,7 @@
 12. Killing the game loses at most the move being made, and a file that's refused is left untouched.
 13. Taking back a move leaves exactly the channels and shares that there were just before it.
 14. Ctrl-U never touches another coast.
+15. A game never saves over anything but what it last read or wrote itself.
 
 ## Other rules that a player would notice
 - With no channel dug, the river stops at its source and nobody has a share.
@@ -27,7 +28,8 @@
 - Every coast is open from the start.
 - Quitting prints how to come back if the last save failed, or with `--no-save` after the first coast. `--no-save` never shows "Not saved".
 - A save that failed is tried again at each key, and on quitting.
-- If the file is removed or replaced during play, the next move saves this voyage under that name again, unless another running game has it.
+- A game saves where the file is missing, or is an exact copy of its own that no other running game has. Anything else counts as a failed save.
+- A game's own failed save never makes it take the file for someone else's. Both its last good save and what the failed one left count as its own.
 - The game refuses to start with a logbook that can be read but not written.
 - A new logbook can be read only by its owner. If the file is a symbolic link, the link stays.
 - An empty file isn't a logbook. A logbook is damaged if any coast in it has an unlisted word, lacks an old channel, or has a hint that isn't from its answer.

@@ -38,6 +38,8 @@ A win earns ★ if you've ever taken a hint on that coast, ★★ if you've fill
 
 Each move is saved as you make it, in `.delta-of-words` in your home folder. If that file is damaged, isn't a logbook, can't be opened or is in use by another game, the game says so, leaves it alone and exits with 1. If a save fails during play, the screen says "Not saved" until one succeeds.
 
+A game saves only where the file is missing, or holds just what that game last read or wrote there. An exact copy counts, unless another running game has it. Anything else, such as a backup that you restore during play, is left untouched and counts as a failed save. The game looks just before it replaces the file, so a change in that very instant may go unnoticed, and be saved over.
+
 **Editing src/words.txt may spoil saved voyages.** It changes the coasts after the tenth, and a logbook whose channels or hints no longer fit is refused as damaged.
 
 ## What's proved

@@ -8,8 +8,12 @@ import ./voyage { Voyage }
 pub type SaveFile {
   path: Path,
   lock: io.File? = none,
-  // What the file is known to hold. After a failed save, that may be the old voyage or the new.
+  // The voyage that was last read or saved, or none if a save has failed since.
   holds: Voyage? = none,
+  // The bytes that were last read or saved.
+  last_contents: List<u8>? = none,
+  // The bytes of any saves since then that failed so late that they may be in the file.
+  unfinished: List<List<u8>> = [],
 }
 
 pub fn SaveFile.new(path: Path) -> SaveFile {
@@ -26,25 +30,20 @@ pub fn SaveFile.load(edit self) -> App? {
     fail voyage.Flaw.not_a_logbook
   }
 
-  saved = voyage.decode(file.read_all())
+  contents = file.read_all()
+  saved = voyage.decode(contents)
   game = App.resume(saved) else fail voyage.Flaw.damaged
-  (@lock, @holds) = (file, saved)
+  (@lock, @holds, @last_contents) = (file, saved, contents)
   game
 }
 
-// Replaces the file in one step, unless it holds this voyage already.
+// Replaces the file in one step, unless this voyage is saved already. Fails with :changed if
+// the file holds anything that this game didn't leave there, and with :busy if another game has it.
 pub fn SaveFile.save(edit self, take latest: Voyage) {
   if @holds == latest { return }
   @holds = none
 
-  // If the file was moved or removed during play, another game may have its name by now.
-  var exists = @lock is some(file) and is_named(file, @path)
-  if not exists {
-    other = open_locked(@path, shared: false)
-    exists = other is not none
-    if exists { @lock = other }
-  }
-
+  exists = @lock_if_unchanged()
   options = SaveOptions { overwrite: if exists { :writable } else { :nothing } }
   path = @path
   file_details.with_parent(path, (folder, name) => {
@@ -63,9 +62,40 @@ fn SaveFile.publish(edit self, pending: PendingFile, contents: [u8]) {
   pending.file.write_at(0, contents)
   pending.file.sync()
   if FileControl.flock(pending.file, :shared) is :failed(reason) { fail reason }
+  _ = @lock_if_unchanged()  // On a slow disk, the first look was long ago.
+  @unfinished.push_unique(contents)
   pending.commit_unsynced()
   @lock = open_locked(@path, shared: true)
   pending.commit()
+  (@last_contents, @unfinished) = (contents, [])
+}
+
+// Makes sure that the file which now has the name is this game's. Returns false if there's none.
+fn SaveFile.lock_if_unchanged(edit self) -> Bool {
+  if @lock is some(file) and is_named(file, @path) {
+    found = @read_own(file)
+    @unfinished.retain(contents => contents == found)
+    return true
+  }
+
+  replacement = open_locked(@path, shared: false) else return false
+  _ = @read_own(replacement)
+  @lock = replacement
+  true
+}
+
+// Returns the file's bytes, or fails with :changed unless this game left them there.
+fn SaveFile.read_own(self, file: io.File) -> List<u8> {
+  if @last_contents is some(contents) and has_contents(file, contents) { return contents }
+  for contents in @unfinished {
+    if has_contents(file, contents) { return contents }
+  }
+
+  fail file.error(:changed)
+}
+
+fn has_contents(file: io.File, contents: [u8]) -> Bool {
+  file.size() == contents.size and file.read_exact(0, contents.size) == contents
 }
 
 // Returns none if the file is missing, and fails with :busy if another game has it.

@@ -1,6 +1,7 @@
 // These tests run whole games, one after another or side by side, on a simulated machine.
 import file_details
 import random
+import system { FakeDisk }
 import extra/tui
 import server/scenarios {
   CommandResult, HostProcess, becomes_true, main_host, read_file_bytes, remove_file, run_command,
@@ -71,6 +72,8 @@ fn overwrite_log(contents: [u8], is_in_place: Bool) {
 }
 
 fn contents_of(file: Str) -> List<u8> { read_file_bytes(file) else panic("{file} is missing") }
+
+fn voyage_at(current: CoastNumber) -> Voyage { Voyage { current, records: Map() } }
 
 test "a plain start resumes the voyage, without the draft" with scenarios {
   on_machine(() => {
@@ -329,6 +332,34 @@ test "the stars that a second game won aren't saved over" with scenarios {
   })
 }
 
+test "a change is noticed even while a slow disk holds up the save" with scenarios {
+  on_machine(() => {
+    game = start("--save log", "Coast 1:")
+    set_disk_fault(:slow(500ms))
+    game.type_text(right)
+    scenarios.wait(200ms)
+    write_file("log", "hello")
+    press(game, "", "Not saved")
+    expect contents_of("log") == "hello".bytes
+  })
+}
+
+test "wherever two saves in a row fail, the file is still this game's"
+    with Fs, Disk, FileInfo, FileControl = FakeDisk.new() {
+  var file = SaveFile("log")
+  file.save(voyage_at(1))
+  for coast in 2..=3 {
+    good_calls = each(0..=40)
+    Fs.failing_calls = [good_calls]
+    file.save(voyage_at(coast)) catch _ {}
+    if good_calls == 40 { expect not Fs.failing_calls.is_empty() }  // So no call was left out.
+  }
+
+  Fs.failing_calls = []
+  file.save(voyage_at(4))
+  expect voyage.decode(io.read("log")) == voyage_at(4)
+}
+
 // A plain model of two games that share the file "log" with other programs. The games only sail, so
 // a coast's number stands for a whole voyage.
 type Seat = first | second
@@ -341,7 +372,7 @@ type Model { file: Contents? = none, holder: Seat? = none, games: Map<Seat, Voya
 fn Contents.encoded(self) -> List<u8> {
   match self {
     :hello => copy "hello".bytes
-    :logbook(current) => voyage.encode(Voyage { current, records: Map() })
+    :logbook(current) => voyage.encode(voyage_at(current))
   }
 }
 
