@@ -45,6 +45,32 @@ fn quit(game: HostProcess) -> Text {
   screen_of(game).trim()
 }
 
+table Exit     | code: Int {
+  ctrl_q       | 0
+  ctrl_c       | 130
+  end_of_input | 130
+  sigterm      | 143
+  hangup       | 129
+}
+
+// Returns the exit code.
+fn leave_by(game: HostProcess, exit: Exit) -> Int? {
+  match exit {
+    :ctrl_q => game.type_text("\x11")
+    :ctrl_c => game.type_text("\x03")
+    :end_of_input => game.close_input()
+    :sigterm => game.signal(:term)
+    :hangup => game.signal(:hup)
+  }
+
+  game.wait_for_exit(1s)
+}
+
+fn expect_saved(game: HostProcess, exit: Exit) {
+  expect leave_by(game, exit) == exit.code
+  expect screen_of(game).trim() == ""
+}
+
 fn quit_or_kill(game: HostProcess) {
   if each(false, true) {
     game.signal(:kill)
@@ -358,6 +384,16 @@ test "wherever two saves in a row fail, the file is still this game's"
   Fs.failing_calls = []
   file.save(voyage_at(4))
   expect voyage.decode(io.read("log")) == voyage_at(4)
+}
+
+test "leaving writes a removed file again, with no move since" with scenarios {
+  on_machine(() => {
+    game = start("--save log", "Coast 1:")
+    press(game, "car cat dog ", "★★★")
+    remove_file("log")
+    expect_saved(game, each(Exit.all))
+    _ = start("--save log", "Every village has its share! ★★★")
+  })
 }
 
 // A plain model of two games that share the file "log" with other programs. The games only sail, so
