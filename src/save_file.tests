@@ -450,10 +450,10 @@ fn Model.press(edit self, seat: Seat, key: Str, is_disk_full: Bool) {
   if key == right or game.is_unsaved { @save(seat, is_disk_full) }
 }
 
-fn Model.leave(edit self, seat: Seat) {
+fn Model.leave(edit self, seat: Seat, exit: Exit) {
   game = @games.get(seat) else return
-  if game.is_unsaved { @save(seat, is_disk_full: false) }
-  _ = quit(game.process)
+  if @file != :logbook(game.coast) { @save(seat, is_disk_full: false) }
+  expect leave_by(game.process, exit) == exit.code
   if @holder == seat { @holder = none }
   _ = @games.swap_remove(seat)
 }
@@ -475,7 +475,7 @@ fn Model.take_random_step(edit self, edit rng: random.Rng) {
   match rng.below(12) {
     0..=3 => @press(seat, right, is_disk_full: rng.below(3) == 0)
     4 => @press(seat, "x", is_disk_full: false)
-    5 | 6 => @leave(seat)
+    5 | 6 => @leave(seat, Exit.all[rng.below(Exit.all.size)])
     7 => @remove()
     8 => @overwrite(:hello, is_in_place)
     9 => @overwrite(:logbook(1 + rng.below(3)), is_in_place)
