@@ -27,7 +27,7 @@
 - Invented coasts grow from five villages to nine, and half of them, rounded down, live on old channels.
 - Every coast is open from the start.
 - Quitting prints how to come back if the last save failed, or with `--no-save` after the first coast. `--no-save` never shows "Not saved".
-- A save that failed is tried again at each key, and on quitting.
+- A save that failed is tried again at each key. Quitting saves unless the file holds the voyage as it stands, so it writes a missing file again.
 - A game saves where the file is missing, or is an exact copy of its own that no other running game has. Anything else counts as a failed save.
 - A game's own failed save never makes it take the file for someone else's. Both its last good save and what the failed one left count as its own.
 - The game refuses to start with a logbook that can be read but not written.

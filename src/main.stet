@@ -57,6 +57,13 @@ fn save(edit game: App) {
   Shelf.put_back(file)
 }
 
+fn save_on_leaving(edit game: App) {
+  var file = Shelf.lend() else return
+  game.is_unsaved = false
+  file.ensure_saved(game.voyage()) catch _ { game.is_unsaved = true }
+  Shelf.put_back(file)
+}
+
 // Takes over the terminal, runs the view until it ends, and then puts the terminal back.
 fn run_on_screen(edit game: App) -> ui.Ending {
   (ending, received) = terminal.full_screen(time_to_stop, screen => with ScreenIo = screen.io() {
@@ -69,7 +76,7 @@ fn run_on_screen(edit game: App) -> ui.Ending {
     })
   })
 
-  save(edit game)  // This is the last chance for a save that failed.
+  save_on_leaving(edit game)
 
   // If a signal stopped the program, it exits by that signal once main has returned.
   if received is some(signal) { Signals.exit_with_signal(signal) }

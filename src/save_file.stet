@@ -55,6 +55,27 @@ pub fn SaveFile.save(edit self, take latest: Voyage) {
   @holds = latest
 }
 
+// Like `save`, but it looks at the file, which may have changed since the last save.
+pub fn SaveFile.ensure_saved(edit self, take latest: Voyage) {
+  // If the file can't be read, trying to save either mends that or finds the reason.
+  is_saved = @has_voyage(latest) catch _ { false }
+  if is_saved { return }
+  @holds = none
+  @save(latest)
+}
+
+// It doesn't matter who wrote the file. But what a failed save left may not survive a power cut.
+fn SaveFile.has_voyage(self, latest: Voyage) -> Bool {
+  max_bytes = voyage.encode(latest).size
+  contents = if @lock is some(file) and is_named(file, @path) {
+    file.read_all(max_bytes)
+  } else {
+    file_details.open_regular_file(@path).read_all(max_bytes)
+  }
+
+  voyage.decode(contents) == latest and not @unfinished.has(contents)
+}
+
 // The new file is locked before it gets its name, so that no other game can slip in. That lock ends
 // with `pending`, and is shared so that a lasting one can be taken first. It still keeps other
 // games out, since they start by asking for an exclusive one.
