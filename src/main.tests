@@ -28,6 +28,16 @@ test "quitting on the first coast doesn't say how to come back" {
   expect main() == 0 and not Stdout.out.contains("--coast")
 }
 
+test "a voyage that wasn't saved is reported on standard error" {
+  run_as_written()
+  Env.arguments = ["--save", "my log"]
+  Fs.files["my log"] = voyage.encode(App(1).voyage())
+  Fs.free_bytes = 0
+  Stdin.after(1s, "car\r\x11")
+  expect main() == 1 and not Stdout.out.contains("--coast")
+  expect Log.lines == ["delta: this voyage wasn't saved to my log: the disk is full"]
+}
+
 test "Ctrl-C isn't a success" {
   run_as_written()
   Stdin.after(1s, each("", "*", "!") + "\x03")

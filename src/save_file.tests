@@ -14,6 +14,8 @@ const home_file = "/here/.delta-of-words"
 const left = "\x1b[D"
 const right = "\x1b[C"
 const undo = "\x15"
+const changed = "it was changed during play"
+const in_use = "it's in use by another game"
 
 fn on_machine(scene: fn()) {
   scenarios.run(main.main, autostart: false, settings: ["HOME=/here"], scene)
@@ -71,6 +73,12 @@ fn expect_saved(game: HostProcess, exit: Exit) {
   expect screen_of(game).trim() == ""
 }
 
+fn expect_unsaved(game: HostProcess, exit: Exit, file: Str, reason: Str) {
+  code = leave_by(game, exit)
+  expect screen_of(game).trim() == "delta: this voyage wasn't saved to {file}: {reason}"
+  expect code == if exit is :ctrl_q { 1 } else { exit.code }
+}
+
 fn quit_or_kill(game: HostProcess) {
   if each(false, true) {
     game.signal(:kill)
@@ -89,6 +97,14 @@ fn expect_refused(file: Str, reason: Str) {
 
 fn rename(from: Path, to: Path) {
   main_host().run_function(() => io.rename(from, to) catch e { panic("{e}") })
+}
+
+fn make_folder(path: Path) {
+  main_host().run_function(() => io.make_folders(path) catch e { panic("{e}") })
+}
+
+fn set_mode(path: Path, mode: Int) {
+  main_host().run_function(() => file_details.chmod(path, mode) catch e { panic("{e}") })
 }
 
 // Changes the file "log" as another program might: in place, or by renaming a new file over it.
@@ -201,13 +217,13 @@ test "a running game keeps others out of its file, by any name" with scenarios {
     main_host()
       .run_function(() => file_details.make_symlink("log", "link") catch e { panic("{e}") })
     first = start("--save " + each("log", "link"), "Coast 1:")
-    expect_refused("log", "it's in use by another game")
+    expect_refused("log", in_use)
     press(first, "car ", "Dug “car”")
-    expect_refused("log", "it's in use by another game")
-    expect_refused("link", "it's in use by another game")
+    expect_refused("log", in_use)
+    expect_refused("link", in_use)
     quit_or_kill(first)
     _ = start("--save log", "car   all")
-    expect_refused("log", "it's in use by another game")
+    expect_refused("log", in_use)
   })
 }
 
@@ -235,7 +251,7 @@ test "play goes on when a save fails, with a warning until one succeeds" with sc
     press(game, "cat ", "Not saved")
     expect screen_of(game).contains("car   1/2") and screen_of(game).contains("cat   1/2")
     set_disk_fault(:ok)
-    expect_refused("log", "it's in use by another game")
+    expect_refused("log", in_use)
     press(game, "dog ", "Dug “dog”")
     expect not screen_of(game).contains("Not saved")
     quit_or_kill(game)
@@ -243,17 +259,21 @@ test "play goes on when a save fails, with a warning until one succeeds" with sc
   })
 }
 
-test "leaving tries a failed save again, or else says how to come back" with scenarios {
+test "leaving tries a failed save again, or else says why it failed" with scenarios {
   on_machine(() => {
     game = start("", "Coast 1:")
     set_disk_fault(:full)
     press(game, "car cat dog \r", "Coast 2: Three Ways   Not saved")
     recovers = each(false, true)
-    if recovers { set_disk_fault(:ok) }
-    if each(false, true) { game.signal(:term) } else { game.type_text(each("\x11", "\x03")) }
-    expect game.wait_for_exit(1s) is not none
-    expect screen_of(game).contains("start with --coast 2") == not recovers
-    set_disk_fault(:ok)
+    exit = each(Exit.all)
+    if recovers {
+      set_disk_fault(:ok)
+      expect_saved(game, exit)
+    } else {
+      expect_unsaved(game, exit, home_file, "the disk is full")
+      set_disk_fault(:ok)
+    }
+
     _ = start("", if recovers { "Coast 2:" } else { "Coast 1:" })
   })
 }
@@ -280,7 +300,7 @@ test "a game keeps its file through a time when that's out of reach" with scenar
     press(game, "car ", "Not saved")
     set_disk_fault(:ok)
     rename("away", "log")
-    expect_refused("log", "it's in use by another game")
+    expect_refused("log", in_use)
   })
 }
 
@@ -314,7 +334,7 @@ test "a backup that's restored during play isn't saved over" with scenarios {
     game = start("--save log", "Coast 1:")
     overwrite_log(contents_of("backup"), is_in_place: each(true, false))
     press(game, right, "Coast 2: Three Ways   Not saved")
-    _ = quit(game)
+    expect_unsaved(game, :ctrl_q, "log", changed)
     expect contents_of("log") == contents_of("backup")
     press(start("--save log", "Coast 4:"), "*", "Logbook: 6 stars")
   })
@@ -351,7 +371,7 @@ test "the stars that a second game won aren't saved over" with scenarios {
     if second_quits == 0 { expect quit(second) == "" }
     press(first, "cow ", "Not saved")
     if second_quits == 1 { expect quit(second) == "" }
-    _ = quit(first)
+    expect_unsaved(first, :ctrl_q, "log", if second_quits == 2 { in_use } else { changed })
     if second_quits == 2 { expect quit(second) == "" }
     expect contents_of("log") == won
     _ = start("--save log", "Every village has its share! ★★★")
@@ -396,6 +416,41 @@ test "leaving writes a removed file again, with no move since" with scenarios {
   })
 }
 
+test "leaving says that the file was changed, with no move since" with scenarios {
+  on_machine(() => {
+    game = start("--save log", "Coast 1:")
+    press(game, "car cat dog ", "★★★")
+    overwrite_log("hello", is_in_place: each(true, false))
+    set_mode("log", each(0o600, 0o400))
+    expect_unsaved(game, :ctrl_q, "log", changed)
+    expect contents_of("log") == "hello".bytes
+  })
+}
+
+test "leaving says that a win wasn't saved, if the folder was moved away" with scenarios {
+  on_machine(() => {
+    make_folder("folder")
+    game = start("--save folder/log", "Coast 1:")
+    rename("folder", "away")
+    press(game, "car cat dog ", "★★★")
+    expect_unsaved(game, each(Exit.all), "folder/log", "no such file or folder")
+  })
+}
+
+test "leaving says nothing if the file holds the voyage, even when no save can succeed"
+    with scenarios {
+  on_machine(() => {
+    game = start("--save log", "Coast 1:")
+    press(game, "car {right}eel {right}owl ", "Dug “owl”")
+    if each(false, true) { set_disk_fault(each(:full, :error)) } else { set_mode("log", 0) }
+
+    // Sailing there and back changes the order in which the coasts would be written.
+    press(game, "cow {undo}{left}{left}{right}{right}x", "> x")
+    expect screen_of(game).contains("Not saved")
+    expect_saved(game, :ctrl_q)
+  })
+}
+
 // A plain model of two games that share the file "log" with other programs. The games only sail, so
 // a coast's number stands for a whole voyage.
 type Seat = first | second
@@ -422,10 +477,7 @@ fn Model.embark(edit self, seat: Seat) -> Bool {
     return true
   }
 
-  expect_refused(
-    "log",
-    if @holder is none { "it isn't a logbook" } else { "it's in use by another game" },
-  )
+  expect_refused("log", if @holder is none { "it isn't a logbook" } else { in_use })
   false
 }
 
