@@ -451,6 +451,28 @@ test "leaving says nothing if the file holds the voyage, even when no save can s
   })
 }
 
+test "whatever fails on leaving, the file holds the voyage or the player is told" with scenarios {
+  on_machine(() => {
+    game = start("--save log", "Coast 1:")
+    press(game, right, "Coast 2:")
+    if each(false, true) {
+      remove_file("log")
+    } else {
+      write_file("log", voyage.encode(voyage_at(1)))
+    }
+
+    good_calls = each(0..=40)
+    main_host().edit_disk(disk => { disk.failing_calls = [good_calls] })
+    code = leave_by(game, :ctrl_q)
+    unused = main_host().edit_disk(disk => replace(edit disk.failing_calls, []))
+    if good_calls == 40 { expect not unused.is_empty() }  // So no call was left out.
+    is_told = screen_of(game).contains("delta: this voyage wasn't saved to log: ")
+    expect code == if is_told { 1 } else { 0 }
+    main_host().power_loss()
+    expect is_told or contents_of("log") == voyage.encode(voyage_at(2))
+  })
+}
+
 // A plain model of two games that share the file "log" with other programs. The games only sail, so
 // a coast's number stands for a whole voyage.
 type Seat = first | second
@@ -481,11 +503,17 @@ fn Model.embark(edit self, seat: Seat) -> Bool {
   false
 }
 
+// Why this seat's game mustn't save, or none if it may.
+fn Model.obstacle(self, seat: Seat) -> Text? {
+  if @holder is not none and @holder != seat { return in_use }
+  if @file is none or @file == @games.get(seat)?.own { none } else { changed }
+}
+
 fn Model.save(edit self, seat: Seat, is_disk_full: Bool) {
+  may_save = @obstacle(seat) is none
+  if may_save and @file is not none { @holder = seat }
   edit game = @games.get(seat) else panic("it isn't running")
-  is_own = @file == game.own and (@holder is none or @holder == seat)
-  if is_own { @holder = seat }
-  game.is_unsaved = is_disk_full or not (is_own or @file is none)
+  game.is_unsaved = is_disk_full or not may_save
   if game.is_unsaved { return }
   game.own = :logbook(game.coast)
   (@file, @holder) = (game.own, seat)
@@ -502,10 +530,17 @@ fn Model.press(edit self, seat: Seat, key: Str, is_disk_full: Bool) {
   if key == right or game.is_unsaved { @save(seat, is_disk_full) }
 }
 
-fn Model.leave(edit self, seat: Seat, exit: Exit) {
+fn Model.leave(edit self, seat: Seat, exit: Exit, is_disk_full: Bool) {
   game = @games.get(seat) else return
-  if @file != :logbook(game.coast) { @save(seat, is_disk_full: false) }
-  expect leave_by(game.process, exit) == exit.code
+  if @file != :logbook(game.coast) { @save(seat, is_disk_full) }
+  set_disk_fault(if is_disk_full { :full } else { :ok }, optional: true)
+  if @file == :logbook(game.coast) {
+    expect_saved(game.process, exit)
+  } else {
+    expect_unsaved(game.process, exit, "log", @obstacle(seat) else "the disk is full")
+  }
+
+  set_disk_fault(:ok)
   if @holder == seat { @holder = none }
   _ = @games.swap_remove(seat)
 }
@@ -523,11 +558,12 @@ fn Model.overwrite(edit self, contents: Contents, is_in_place: Bool) {
 
 fn Model.take_random_step(edit self, edit rng: random.Rng) {
   seat = Seat.all[rng.below(2)]
+  is_disk_full = rng.below(3) == 0
   is_in_place = rng.below(2) == 0
   match rng.below(12) {
-    0..=3 => @press(seat, right, is_disk_full: rng.below(3) == 0)
+    0..=3 => @press(seat, right, is_disk_full)
     4 => @press(seat, "x", is_disk_full: false)
-    5 | 6 => @leave(seat, Exit.all[rng.below(Exit.all.size)])
+    5 | 6 => @leave(seat, Exit.all[rng.below(Exit.all.size)], is_disk_full)
     7 => @remove()
     8 => @overwrite(:hello, is_in_place)
     9 => @overwrite(:logbook(1 + rng.below(3)), is_in_place)
