@@ -20,13 +20,16 @@
 13. Taking back a move leaves exactly the channels and shares that there were just before it.
 14. Ctrl-U never touches another coast.
 15. A game never saves over anything but what it last read or wrote itself.
+16. When I quit a voyage that's being saved, either the file holds it as it stands, or I'm told that it doesn't.
 
 ## Other rules that a player would notice
 - With no channel dug, the river stops at its source and nobody has a share.
 - A coast's number always gives the same puzzle. Changing the word list changes those after the tenth.
 - Invented coasts grow from five villages to nine, and half of them, rounded down, live on old channels.
 - Every coast is open from the start.
-- Quitting prints how to come back if the last save failed, or with `--no-save` after the first coast. `--no-save` never shows "Not saved".
+- If quitting leaves the file without the voyage as it stands, it says why on standard error, and Ctrl-Q exits with 1. So it does if the voyage reached the file, but the disk never confirmed that.
+- Quitting says nothing if the file holds the voyage as it stands, even after "Not saved", or if another game wrote it or has it.
+- With `--no-save`, quitting after the first coast prints how to come back, and the screen never shows "Not saved".
 - A save that failed is tried again at each key. Quitting saves unless the file holds the voyage as it stands, so it writes a missing file again.
 - A game saves where the file is missing, or is an exact copy of its own that no other running game has. Anything else counts as a failed save.
 - A game's own failed save never makes it take the file for someone else's. Both its last good save and what the failed one left count as its own.

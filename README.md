@@ -40,7 +40,11 @@ Each move is saved as you make it, in `.delta-of-words` in your home folder. If 
 
 A game saves only where the file is missing, or holds just what that game last read or wrote there. An exact copy counts, unless another running game has it. Anything else, such as a backup that you restore during play, is left untouched and counts as a failed save. The game looks just before it replaces the file, so a change in that very instant may go unnoticed, and be saved over.
 
-Quitting writes a missing file again, whether by Ctrl-Q, Ctrl-C, SIGTERM or closing the terminal.
+Quitting writes a missing file again, whether by Ctrl-Q, Ctrl-C, SIGTERM or closing the terminal. If it leaves the file without your voyage as it stands, it prints this on standard error:
+
+    delta: this voyage wasn't saved to FILE: REASON
+
+The reason is "it was changed during play", "it's in use by another game", or the system's. Ctrl-Q then exits with 1, and Ctrl-C and signals keep their usual codes.
 
 **Editing src/words.txt may spoil saved voyages.** It changes the coasts after the tenth, and a logbook whose channels or hints no longer fit is refused as damaged.
 

@@ -5,6 +5,7 @@ import cli
 import io
 import screen_io { ScreenIo }
 import settings
+import system
 import terminal
 import extra/term_ui as ui
 import ./app { App }
@@ -57,11 +58,22 @@ fn save(edit game: App) {
   Shelf.put_back(file)
 }
 
-fn save_on_leaving(edit game: App) {
-  var file = Shelf.lend() else return
-  game.is_unsaved = false
-  file.ensure_saved(game.voyage()) catch _ { game.is_unsaved = true }
-  Shelf.put_back(file)
+// Returns false, and says why, if there's a file and it's left without the voyage as it stands.
+fn save_on_leaving(game: App) -> Bool {
+  var file = Shelf.lend() else return true
+  file.ensure_saved(game.voyage()) catch e {
+    reason: LogLine = match e.reason {
+      :changed | :exists => "it was changed during play"
+      :busy => "it's in use by another game"
+      else => "{e.reason}"
+    }
+
+    name = system.unquoted_line(file.given_path.display())
+    Log.line("delta: this voyage wasn't saved to {name}: {reason}")
+    return false
+  }
+
+  true
 }
 
 // Takes over the terminal, runs the view until it ends, and then puts the terminal back.
@@ -76,7 +88,7 @@ fn run_on_screen(edit game: App) -> ui.Ending {
     })
   })
 
-  save_on_leaving(edit game)
+  game.is_unsaved = not save_on_leaving(game)
 
   // If a signal stopped the program, it exits by that signal once main has returned.
   if received is some(signal) { Signals.exit_with_signal(signal) }
@@ -108,12 +120,12 @@ pub fn main() -> u8 {
     run_on_screen(edit game) catch e { return io.report(1, "delta: can't use the terminal: {e}") }
   }
 
-  if game.is_unsaved or (options.no_save and game.number > 1) {
+  if options.no_save and game.number > 1 {
     Console.print("To come back to this coast, start with --coast {game.number}")
   }
 
   match ending {
-    :quit => 0
+    :quit => if game.is_unsaved { 1 } else { 0 }
     :interrupted => 130  // as a shell reports Ctrl-C
   }
 }

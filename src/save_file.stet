@@ -6,6 +6,8 @@ import ./app { App }
 import ./voyage { Voyage }
 
 pub type SaveFile {
+  pub readonly given_path: Path,
+  // If the player's file is a link, this is what it leads to, and what a save replaces.
   path: Path,
   lock: io.File? = none,
   // The voyage that was last read or saved, or none if a save has failed since.
@@ -17,8 +19,7 @@ pub type SaveFile {
 }
 
 pub fn SaveFile.new(path: Path) -> SaveFile {
-  // If the player's file is a link, a save replaces what that leads to.
-  SaveFile { path: file_details.resolve_link(path) }
+  SaveFile { given_path: path, path: file_details.resolve_link(path) }
 }
 
 // Locks the file and returns its game, or none if it's missing.
@@ -99,7 +100,13 @@ fn SaveFile.lock_if_unchanged(edit self) -> Bool {
     return true
   }
 
-  replacement = open_locked(@path, shared: false) else return false
+  opened = open_locked(@path, shared: false) catch e {
+    // If a read-only file has taken its place, the change is what the player needs to hear of.
+    if e.reason is :denied | :read_only { _ = @read_own(file_details.open_regular_file(@path)) }
+    fail e
+  }
+
+  replacement = take opened else return false
   _ = @read_own(replacement)
   @lock = replacement
   true
