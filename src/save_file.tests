@@ -103,6 +103,10 @@ fn make_folder(path: Path) {
   main_host().run_function(() => io.make_folders(path) catch e { panic("{e}") })
 }
 
+fn make_link(target: Path, at: Path) {
+  main_host().run_function(() => file_details.make_symlink(target, at) catch e { panic("{e}") })
+}
+
 fn set_mode(path: Path, mode: Int) {
   main_host().run_function(() => file_details.chmod(path, mode) catch e { panic("{e}") })
 }
@@ -214,8 +218,7 @@ test "a file that can't be used is named, and left as it is" with scenarios {
 
 test "a running game keeps others out of its file, by any name" with scenarios {
   on_machine(() => {
-    main_host()
-      .run_function(() => file_details.make_symlink("log", "link") catch e { panic("{e}") })
+    make_link("log", at: "link")
     first = start("--save " + each("log", "link"), "Coast 1:")
     expect_refused("log", in_use)
     press(first, "car ", "Dug “car”")
@@ -470,6 +473,24 @@ test "whatever fails on leaving, the file holds the voyage or the player is told
     expect code == if is_told { 1 } else { 0 }
     main_host().power_loss()
     expect is_told or contents_of("log") == voyage.encode(voyage_at(2))
+  })
+}
+
+test "a link that's removed or replaced during play counts as the file" with scenarios {
+  on_machine(() => {
+    make_link("target", at: "log")
+    game = start("--save log", "Coast 1:")
+    is_removed = each(true, false)
+    if is_removed { rename("log", "away") } else { overwrite_log("hello", is_in_place: false) }
+    coast = each(1, 2)
+    if coast == 2 { press(game, right, "Coast 2:") }
+    if is_removed {
+      expect_saved(game, :ctrl_q)
+      expect read_file_bytes("log") == voyage.encode(voyage_at(coast))
+    } else {
+      expect_unsaved(game, :ctrl_q, "log", changed)
+      expect contents_of("log") == "hello".bytes
+    }
   })
 }
 
