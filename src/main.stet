@@ -68,7 +68,7 @@ fn save_on_leaving(game: App) -> Bool {
       else => "{e.reason}"
     }
 
-    name = system.unquoted_line(file.given_path.display())
+    name = system.unquoted_line(file.path.display())
     Log.line("delta: this voyage wasn't saved to {name}: {reason}")
     return false
   }

@@ -6,9 +6,8 @@ import ./app { App }
 import ./voyage { Voyage }
 
 pub type SaveFile {
-  pub readonly given_path: Path,
-  // If the player's file is a link, this is what it leads to, and what a save replaces.
-  path: Path,
+  // As the player gave it. If it's a link, it's followed anew each time, since it may have changed.
+  pub readonly path: Path,
   lock: io.File? = none,
   // The voyage that was last read or saved, or none if a save has failed since.
   holds: Voyage? = none,
@@ -18,9 +17,7 @@ pub type SaveFile {
   unfinished: List<List<u8>> = [],
 }
 
-pub fn SaveFile.new(path: Path) -> SaveFile {
-  SaveFile { given_path: path, path: file_details.resolve_link(path) }
-}
+pub fn SaveFile.new(path: Path) -> SaveFile { SaveFile { path } }
 
 // Locks the file and returns its game, or none if it's missing.
 pub fn SaveFile.load(edit self) -> App? {
@@ -46,8 +43,8 @@ pub fn SaveFile.save(edit self, take latest: Voyage) {
 
   exists = @lock_if_unchanged()
   options = SaveOptions { overwrite: if exists { :writable } else { :nothing } }
-  path = @path
-  file_details.with_parent(path, (folder, name) => {
+  target = file_details.resolve_link(@path)
+  file_details.with_parent(target, (folder, name) => {
     file_changes.with_uncommitted_file_in(folder, name, options, pending => {
       @publish(pending, voyage.encode(latest))
     })
