@@ -119,6 +119,10 @@ fn overwrite_log(contents: [u8], is_in_place: Bool) {
 
 fn contents_of(file: Str) -> List<u8> { read_file_bytes(file) else panic("{file} is missing") }
 
+fn names_in(folder: Path) -> List<Text> {
+  main_host().run_function(() => io.list_names(folder) catch e { panic("{e}") })
+}
+
 fn voyage_at(current: CoastNumber) -> Voyage { Voyage { current, records: Map() } }
 
 test "a plain start resumes the voyage, without the draft" with scenarios {
@@ -491,6 +495,20 @@ test "a link that's removed or replaced during play counts as the file" with sce
       expect_unsaved(game, :ctrl_q, "log", changed)
       expect contents_of("log") == "hello".bytes
     }
+  })
+}
+
+test "a logbook in a read-only folder is refused" with scenarios {
+  on_machine(() => {
+    make_folder("folder")
+    first = start("--save folder/log", "Coast 1:")
+    press(first, "car ", "Dug “car”")
+    _ = quit(first)
+    set_mode("folder", 0o555)
+    expect_refused("folder/log", "access is denied")
+    set_mode("folder", 0o755)
+    expect quit(start("--save folder/log", "car   all")) == ""
+    expect names_in("folder") == ["log"]
   })
 }
 
