@@ -512,6 +512,31 @@ test "a logbook in a read-only folder is refused" with scenarios {
   })
 }
 
+test "whatever the modes, a game starts just if a running one could have saved" with scenarios {
+  on_machine(() => {
+    make_folder("folder")
+    make_folder("links")
+    make_link("../folder/log", at: "links/log")
+    file = each("folder/log", "links/log")
+    running = start("--save {file}", "Coast 1:")
+    if each(false, true) {
+      remove_file("folder/log")
+    } else {
+      set_mode("folder/log", each(0o600, 0o400))
+    }
+
+    set_mode("folder", each(0..8) << 6)
+    set_mode("links", each(0o700, 0o500))
+    press(running, right, "Coast 2:")
+    can_save = leave_by(running, :ctrl_q) == 0
+    if can_save {
+      _ = start("--save {file}", "Coast 2:")
+    } else {
+      expect_refused(file, "access is denied")
+    }
+  })
+}
+
 // A plain model of two games that share the file "log" with other programs. The games only sail, so
 // a coast's number stands for a whole voyage.
 type Seat = first | second
