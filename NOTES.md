@@ -33,7 +33,7 @@
 - A save that failed is tried again at each key. Quitting saves unless the file holds the voyage as it stands, so it writes a missing file again.
 - A game saves where the file is missing, or is an exact copy of its own that no other running game has. Anything else counts as a failed save.
 - A game's own failed save never makes it take the file for someone else's. Both its last good save and what the failed one left count as its own.
-- The game refuses to start with a logbook that can be read but not written.
+- The game refuses to start with a logbook that can be read but not written, or whose folder is read-only. A full or failing disk doesn't keep it from resuming.
 - A new logbook can be read only by its owner. If the file is a symbolic link, the link stays.
 - An empty file isn't a logbook. A logbook is damaged if any coast in it has an unlisted word, lacks an old channel, or has a hint that isn't from its answer.
 - Giving both `--save` and `--no-save` exits with 2, like any wrong option. The folder for `--save` has to exist.

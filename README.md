@@ -36,7 +36,7 @@ Ctrl-U takes back only your latest move, and only once. You can use it until you
 ## Stars and the logbook
 A win earns ★ if you've ever taken a hint on that coast, ★★ if you've filled in a channel there since it started or last restarted, and otherwise ★★★. Each coast keeps its best. The logbook has your total, and lists the lessons, the current coast and every coast that you've begun.
 
-Each move is saved as you make it, in `.delta-of-words` in your home folder. If that file is damaged, isn't a logbook, can't be opened or is in use by another game, the game says so, leaves it alone and exits with 1. If a save fails during play, the screen says "Not saved" until one succeeds.
+Each move is saved as you make it, in `.delta-of-words` in your home folder. If that file is damaged, isn't a logbook, can't be opened, is read-only or in a read-only folder, or is in use by another game, the game says so, leaves it alone and exits with 1. If a save fails during play, the screen says "Not saved" until one succeeds.
 
 A game saves only where the file is missing, or holds just what that game last read or wrote there. An exact copy counts, unless another running game has it. Anything else, such as a backup that you restore during play, is left untouched and counts as a failed save. The game looks just before it replaces the file, so a change in that very instant may go unnoticed, and be saved over.
 

@@ -2,6 +2,7 @@
 import file_changes { PendingFile, SaveOptions }
 import file_details
 import io
+import system
 import ./app { App }
 import ./voyage { Voyage }
 
@@ -19,7 +20,7 @@ pub type SaveFile {
 
 pub fn SaveFile.new(path: Path) -> SaveFile { SaveFile { path } }
 
-// Locks the file and returns its game, or none if it's missing.
+// Locks the file and returns its game, or none if it's missing. Fails if it couldn't be saved.
 pub fn SaveFile.load(edit self) -> App? {
   file = try open_locked(@path, shared: false)
 
@@ -31,8 +32,22 @@ pub fn SaveFile.load(edit self) -> App? {
   contents = file.read_all()
   saved = voyage.decode(contents)
   game = App.resume(saved) else fail voyage.Flaw.damaged
+  check_replaceable(@path)
   (@lock, @holds, @last_contents) = (file, saved, contents)
   game
+}
+
+// Fails if this user isn't allowed to put a new file in this one's place. Other trouble, such as a
+// full disk, may pass, so it doesn't keep the player out.
+fn check_replaceable(path: Path) {
+  file_details.with_parent(file_details.resolve_link(path), (folder, name) => {
+    // Ask first, since the runtime prints a line of its own when a save is denied.
+    access = FileControl.check_write_access_in(folder.handle, system.raw_name_bytes(name), true)
+    if access is :failed(reason) { fail reason }
+    file_changes.with_uncommitted_file_in(folder, name, SaveOptions {}, _ => {})
+  }) catch e {
+    if e.reason is :denied | :read_only { fail e }
+  }
 }
 
 // Replaces the file in one step, unless this voyage is saved already. Fails with :changed if

@@ -537,6 +537,14 @@ test "whatever the modes, a game starts just if a running one could have saved" 
   })
 }
 
+test "a full or failing disk doesn't keep a voyage from resuming" with scenarios {
+  on_machine(() => {
+    _ = quit(start("--coast 2", "Coast 2:"))
+    set_disk_fault(each(:full, :error))
+    press(start("", "Coast 2:"), "eel ", "Not saved")
+  })
+}
+
 // A plain model of two games that share the file "log" with other programs. The games only sail, so
 // a coast's number stands for a whole voyage.
 type Seat = first | second
