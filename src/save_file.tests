@@ -209,7 +209,7 @@ test "--no-save reads and writes nothing" with scenarios {
 test "a file that can't be used is named, and left as it is" with scenarios {
   on_machine(() => {
     game = start("--save real", "Coast 1:")
-    press(game, "car cat dog \reel ", "Dug “eel”")
+    press(game, "car cat dog \reel {right}{right}seal ", "Dug “seal”")
     real = contents_of("real")
     write_file("half", real[..real.size / 2])
     expect_refused("half", "the logbook is damaged")
@@ -217,6 +217,17 @@ test "a file that can't be used is named, and left as it is" with scenarios {
     expect_refused("other", "it isn't a logbook")
     expect_refused("nowhere/log", "no such file or folder")
     expect_refused("/tmp", "it's a folder")
+  })
+}
+
+test "an intact logbook from a game with other words isn't called damaged" with scenarios {
+  on_machine(() => {
+    number = each(1, 11)
+    var record = App(number).attempt.record(), saved = voyage_at(number)
+    if number == 1 { record.dug = ["aback"] } else { record.hints = ["owl"] }
+    saved.records[number] = record
+    write_file("log", voyage.encode(saved))
+    expect_refused("log", "it doesn't fit this game's words and coasts")
   })
 }
 
