@@ -107,6 +107,7 @@ pub fn main() -> u8 {
       reason: LogLine = match e {
         voyage.Flaw(:not_a_logbook) => "it isn't a logbook"
         voyage.Flaw(:damaged) => "the logbook is damaged"
+        voyage.Flaw(:does_not_fit) => "it doesn't fit this game's words and coasts"
         io.Error { reason: :busy | :exists, .. } => "it's in use by another game"
         io.Error(error) => "{error.reason}"
       }

@@ -30,11 +30,21 @@ pub fn SaveFile.load(edit self) -> App? {
   }
 
   contents = file.read_all()
-  saved = voyage.decode(contents)
-  game = App.resume(saved) else fail voyage.Flaw.damaged
+  (saved, game) = resume(contents)
   check_replaceable(@path)
   (@lock, @holds, @last_contents) = (file, saved, contents)
   game
+}
+
+fn resume(contents: [u8]) -> (Voyage, App) {
+  // Nothing that a game wrote is called damaged, whatever its words and coasts were.
+  claim every written: Voyage {
+    if contents == voyage.encode(written) { succeeds or fails voyage.Flaw.does_not_fit }
+  }
+
+  saved = voyage.decode(contents)
+  game = App.resume(saved) else fail voyage.Flaw.damaged
+  (saved, game)
 }
 
 // Fails if this user isn't allowed to put a new file in this one's place. Other trouble, such as a

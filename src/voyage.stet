@@ -9,7 +9,7 @@ pub data Voyage { current: CoastNumber, records: Map<CoastNumber, Record> }
 
 Voyage is Bytes { is_saved = true }
 
-pub type Flaw = not_a_logbook | damaged
+pub type Flaw = not_a_logbook | damaged | does_not_fit
 
 // A file has this, then a checksum of the voyage's bytes, and then those bytes.
 pub const signature = "A Delta of Words logbook\n"
