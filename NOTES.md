@@ -35,7 +35,7 @@
 - A game's own failed save never makes it take the file for someone else's. Both its last good save and what the failed one left count as its own.
 - The game refuses to start with a logbook that can be read but not written, or whose folder is read-only. A full or failing disk doesn't keep it from resuming.
 - A new logbook can be read only by its owner. If the file is a symbolic link, the link stays.
-- An empty file isn't a logbook. A logbook is damaged if any coast in it has an unlisted word, lacks an old channel, or has a hint that isn't from its answer.
+- An empty file isn't a logbook. One that's cut short or garbled is damaged. An intact one "doesn't fit this game's words and coasts" if any coast in it has an unlisted word, lacks an old channel, or has a hint that isn't from its answer.
 - Giving both `--save` and `--no-save` exits with 2, like any wrong option. The folder for `--save` has to exist.
 - On a won coast, Enter with nothing typed goes to the next. Digging more there undoes the win.
 - Hints all come from one answer, which may not include the player's words. They take the advice's line, and a restart keeps them.

@@ -46,7 +46,7 @@ Quitting writes a missing file again, whether by Ctrl-Q, Ctrl-C, SIGTERM or clos
 
 The reason is "it was changed during play", "it's in use by another game", or the system's. Ctrl-Q then exits with 1, and Ctrl-C and signals keep their usual codes.
 
-**Editing src/words.txt may spoil saved voyages.** It changes the coasts after the tenth, and a logbook whose channels or hints no longer fit is refused as damaged.
+**Editing src/words.txt may spoil saved voyages.** It changes the coasts after the tenth, and a logbook whose channels or hints no longer fit is refused, with the reason "it doesn't fit this game's words and coasts". It's left untouched, so the earlier game still opens it.
 
 ## What's proved
 The water:
@@ -64,6 +64,7 @@ The puzzles:
 The voyage:
 - Each dig or filling in that wins a coast is rated as above. A coast's stars never go down, and go up only by a win there that earns them.
 - A saved voyage is never refused, if its bytes come back unchanged to a game with the same coasts and word list. You're on the same coast, and every coast has the same river, hints and stars, and would earn the same for its next win.
+- A logbook whose bytes come back unchanged is never found to be damaged, even by a game with another word list. It's resumed, or found not to fit. The message that says so is only tested.
 - Whatever the file holds, no coast has an unlisted word dug or an old channel missing.
 - The logbook's coasts are just the ten lessons, the current one, and those with stars, a hint or a channel of yours, in order.
 

@@ -43,7 +43,7 @@ fn resume(contents: [u8]) -> (Voyage, App) {
   }
 
   saved = voyage.decode(contents)
-  game = App.resume(saved) else fail voyage.Flaw.damaged
+  game = App.resume(saved) else fail voyage.Flaw.does_not_fit
   (saved, game)
 }
 
