@@ -50,14 +50,24 @@ fn resume(contents: [u8]) -> (Voyage, App) {
 // Fails if this user isn't allowed to put a new file in this one's place. Other trouble, such as a
 // full disk, may pass, so it doesn't keep the player out.
 fn check_replaceable(path: Path) {
-  file_details.with_parent(file_details.resolve_link(path), (folder, name) => {
-    // Ask first, since the runtime prints a line of its own when a save is denied.
-    access = FileControl.check_write_access_in(folder.handle, system.raw_name_bytes(name), true)
-    if access is :failed(reason) { fail reason }
-    file_changes.with_uncommitted_file_in(folder, name, SaveOptions {}, _ => {})
-  }) catch e {
+  with_replacement(path, :writable, _ => {}) catch e {
     if e.reason is :denied | :read_only { fail e }
   }
+}
+
+// Passes `fill` a new file, which takes the place of the one at `path` only if it's committed.
+fn with_replacement(
+  path: Path,
+  overwrite: system.Overwrite,
+  fill: fn(PendingFile) fails io.Error | system.FsError,
+) {
+  file_details.with_parent(file_details.resolve_link(path), (folder, name) => {
+    // Ask first, since the runtime prints a line of its own when a save is denied.
+    access =
+      FileControl.check_write_access_in(folder.handle, system.raw_name_bytes(name), tests: false)
+    if access is :failed(reason) { fail reason }
+    file_changes.with_uncommitted_file_in(folder, name, SaveOptions { overwrite }, fill)
+  })
 }
 
 // Replaces the file in one step, unless this voyage is saved already. Fails with :changed if
@@ -66,15 +76,9 @@ pub fn SaveFile.save(edit self, take latest: Voyage) {
   if @holds == latest { return }
   @holds = none
 
-  exists = @lock_if_unchanged()
-  options = SaveOptions { overwrite: if exists { :writable } else { :nothing } }
-  target = file_details.resolve_link(@path)
-  file_details.with_parent(target, (folder, name) => {
-    file_changes.with_uncommitted_file_in(folder, name, options, pending => {
-      @publish(pending, voyage.encode(latest))
-    })
-  })
-
+  overwrite: system.Overwrite = if @lock_if_unchanged() { :writable } else { :nothing }
+  path = @path
+  with_replacement(path, overwrite, pending => @publish(pending, voyage.encode(latest)))
   @holds = latest
 }
 
