@@ -97,5 +97,9 @@ fn main() {
     terminal.add("\x12\x15".bytes)
     wait_for(terminal, edit screen, "Took back the restart.")
     lap(edit since, "taking back a restart")
+    io.remove("logbook")
   })
+
+  lap(edit since, "writing a removed file again")
+  if voyage.decode(io.read("logbook")).records.size != 1000 { panic("the voyage was lost") }
 }
