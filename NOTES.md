@@ -3,6 +3,7 @@
 ## Open questions about the spec
 - **What if one word is the beginning of another?** Ending counts as a difference in spelling, so it's a branch of the fork. Car and cart get a half each.
 - **Which channel waters which village?** A village needs one channel of its own that carries exactly its share. Two smaller channels don't add up, and too much is no better than too little. Most villages take any such channel. To make spelling matter, some live on an *old channel*, a word that's dug from the start, and take only that one.
+- **Is a logbook intact if its checksum is right, but it has a word that isn't one to five small letters?** No, it's damaged. No edit to the word list makes a game that could write one.
 
 ## Rules that must always hold
 1. Water divides equally at each fork, so car, cat and dog get a quarter, a quarter and a half.

@@ -44,7 +44,7 @@ Quitting writes a missing file again, whether by Ctrl-Q, Ctrl-C, SIGTERM or clos
 
     delta: this voyage wasn't saved to FILE: REASON
 
-The reason is "it was changed during play", "it's in use by another game", or the system's. Ctrl-Q then exits with 1, and Ctrl-C and signals keep their usual codes.
+The reason is "it was changed during play", "it's in use by another game", or the system's. Ctrl-Q then exits with 1, and Ctrl-C and signals keep their usual codes. If the disk hangs for 5 seconds after a signal, the game is stopped with another message, and may lose its last move.
 
 **Editing src/words.txt may spoil saved voyages.** It changes the coasts after the tenth, and a logbook whose channels or hints no longer fit is refused, with the reason "it doesn't fit this game's words and coasts". It's left untouched, so the earlier game still opens it.
 
@@ -87,7 +87,7 @@ The keys, on any page:
 - No key but ! gives away a hint.
 - No key but Ctrl-Q makes the game quit. Ctrl-C and Ctrl-Z are outside the proofs, and stop or suspend the program as usual.
 
-These rules are proved for the game as it's held in memory. Handing it the key that you pressed, the saving that follows each key, and drawing the screen are only tested. So it isn't proved that your work reaches the file or stays there, and it can be lost if the file is removed or replaced during play. The proofs don't rule out a crash or an endless loop, and those about the keys and the voyage assume that making a coast succeeds.
+These rules are proved for the game as it's held in memory. Handing it the key that you pressed, the saving that follows each key, and drawing the screen are only tested. So it isn't proved that your work reaches the file or stays there. The proofs don't rule out a crash or an endless loop, and those about the keys and the voyage assume that making a coast succeeds.
 
 ## What's checked as it runs
 That a coast's answer has only listed words is checked each time a coast is made. A logbook's checksum, words, old channels and hints are checked each time it's opened.
@@ -97,7 +97,7 @@ That a coast's answer has only listed words is checked each time a coast is made
 - That a number gives the same puzzle from one version to the next. src/pinned_coasts.txt has the title, answer, shares and old channels of the first 100 coasts and of four distant ones.
 - That the preview of an unfinished word has the shares that it will have when it's finished.
 - What Tab does to the draft, which word a hint picks, opening and closing the help, that Ctrl-Q quits, that there's nothing to take back after quitting, and `--coast`.
-- All that touches the file: saving after each move and each taking back, surviving a kill, a power cut or a failing disk, noticing damage, keeping a second game out, `--save` and `--no-save`.
+- All that touches the file: saving after each move and each taking back, surviving a kill, a power cut or a failing disk, noticing damage, keeping a second game out, refusing a file that can't be saved, leaving a changed file alone, saving or saying why not on quitting, `--save` and `--no-save`.
 - The logbook's total, each row's state, and where ↑ and ↓ move its choice.
 - That starting and opening the logbook each take under a second with 1,000 coasts won.
 - Reading keys and pastes from the terminal and handing them to the game, taking Ctrl-H and Ctrl-J as Backspace and Enter, and all that's drawn on the screen.

@@ -70,8 +70,8 @@ fn with_replacement(
   })
 }
 
-// Replaces the file in one step, unless this voyage is saved already. Fails with :changed if
-// the file holds anything that this game didn't leave there, and with :busy if another game has it.
+// Replaces the file in one step, unless this voyage is saved already. Fails with :changed if the
+// file holds anything that this game didn't leave there, and with :busy if another game has it.
 pub fn SaveFile.save(edit self, take latest: Voyage) {
   if @holds == latest { return }
   @holds = none
