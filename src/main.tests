@@ -57,6 +57,15 @@ test "the terminal is put back after SIGTERM" {
   expect Terminal.mode is :normal and Signals.exit_signal == :term
 }
 
+test "with --no-save, SIGTERM says how to come back, and the game ends by that signal" {
+  run_as_written()
+  Env.arguments = ["--no-save", "--coast", "3"]
+  Signals.after(1s, :term)
+  _ = main()
+  expect Stdout.out.ends_with("To come back to this coast, start with --coast 3\n")
+  expect Signals.exit_signal == :term
+}
+
 test "it says so if there's no terminal" {
   Terminal.attached = false
   expect main() == 1 and Log.lines.any(line => line.contains("can't use the terminal"))

@@ -1,4 +1,5 @@
 // These tests run whole games, one after another or side by side, on a simulated machine.
+import crc
 import file_details
 import random
 import system { FakeDisk }
@@ -111,6 +112,15 @@ fn set_mode(path: Path, mode: Int) {
   main_host().run_function(() => file_details.chmod(path, mode) catch e { panic("{e}") })
 }
 
+fn mode_of(path: Path) -> Int? {
+  main_host()
+    .run_function(() => file_details.metadata(path, follow: true)?.mode catch e { panic("{e}") })
+}
+
+fn target_of(link: Path) -> List<u8> {
+  main_host().run_function(() => file_details.link_target(link) catch e { panic("{e}") })
+}
+
 // Changes the file "log" as another program might: in place, or by renaming a new file over it.
 fn overwrite_log(contents: [u8], is_in_place: Bool) {
   write_file(if is_in_place { "log" } else { "new" }, contents)
@@ -206,6 +216,39 @@ test "--no-save reads and writes nothing" with scenarios {
   })
 }
 
+test "with --no-save, any way of leaving says how to come back" with scenarios {
+  on_machine(() => {
+    game = start("--no-save --coast 3", "Coast 3:")
+    exit = each(Exit.all)
+    expect leave_by(game, exit) == exit.code
+    expect screen_of(game).trim() == "To come back to this coast, start with --coast 3"
+  })
+}
+
+test "a new logbook is private, and a save keeps the file's mode" with scenarios {
+  on_machine(() => {
+    first = start("--save log", "Coast 1:")
+    press(first, "car ", "Dug “car”")
+    expect quit(first) == "" and mode_of("log") == 0o600
+    set_mode("log", 0o644)
+    second = start("--save log", "car   all")
+    press(second, "cat ", "Dug “cat”")
+    expect quit(second) == "" and mode_of("log") == 0o644
+  })
+}
+
+test "a link to a missing file stays, and the logbook is made at its target" with scenarios {
+  on_machine(() => {
+    make_folder("folder")
+    make_link("target", at: "folder/log")
+    game = start("--save folder/log", "Coast 1:")
+    press(game, "car ", "Dug “car”")
+    expect quit(game) == ""
+    expect target_of("folder/log") == "target".bytes and names_in("folder") == ["log", "target"]
+    _ = start("--save folder/target", "car   all")
+  })
+}
+
 test "a file that can't be used is named, and left as it is" with scenarios {
   on_machine(() => {
     game = start("--save real", "Coast 1:")
@@ -228,6 +271,28 @@ test "an intact logbook from a game with other words isn't called damaged" with 
     saved.records[number] = record
     write_file("log", voyage.encode(saved))
     expect_refused("log", "it doesn't fit this game's words and coasts")
+  })
+}
+
+// Changes one word of a logbook to another of the same length, and puts the checksum right.
+fn forged(logbook: [u8], word: Str, forgery: Str) -> List<u8> {
+  body = logbook[voyage.signature.size + 4..].replace(word, forgery)
+  concat([voyage.signature, crc.crc32(0, body).be_bytes(), body])
+}
+
+test "with a right checksum, only a word that no game could write counts as damage" with scenarios {
+  on_machine(() => {
+    game = start("--save log", "Coast 1:")
+    press(game, "car cat dog {right.repeat(3)}seal ", "Dug “seal”")
+    expect quit(game) == ""
+    (word, forgery, reason) = each(
+      ("dog", "DOG", "the logbook is damaged"),
+      ("dog", "dxg", "it doesn't fit this game's words and coasts"),
+      ("set", "sew", "it doesn't fit this game's words and coasts"),
+    )
+
+    write_file("log", forged(contents_of("log"), word, forgery))
+    expect_refused("log", reason)
   })
 }
 
@@ -370,6 +435,21 @@ test "saving goes on once an exact copy is put back" with scenarios {
     press(game, "dog ", "Dug “dog”")
     expect not screen_of(game).contains("Not saved") and quit(game) == ""
     _ = start("--save log", "Every village has its share! ★★★")
+  })
+}
+
+test "any key saves again once a changed file is removed" with scenarios {
+  on_machine(() => {
+    game = start("--save log", "Coast 1:")
+    press(game, "car ", "Dug “car”")
+    write_file("log", "hello")
+    press(game, "cat ", "Not saved")
+    remove_file("log")
+    press(game, "x", "> x")
+    expect not screen_of(game).contains("Not saved")
+    game.signal(:kill)
+    expect game.wait_for_exit(1s) is not none
+    expect screen_of(start("--save log", "car   1/2")).contains("cat   1/2")
   })
 }
 

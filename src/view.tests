@@ -287,6 +287,20 @@ test "the narrowest window shows all that's asked, and how to quit" {
   expect screen.contains("Ctrl-Q quit")
 }
 
+test "the demands and the keys are packed more tightly below 80 columns" {
+  (columns, asked, keys) = each(
+    (
+      80,
+      "Asked 1/2 + 1/4 + 1/4 = 1",
+      "Enter dig/fill  ↑↓ channels  ←→ coasts  ! hint  * logbook  ? help  Ctrl-Q quit",
+    ),
+    (79, "Asked 1/2+1/4+1/4 = 1", "Enter dig ↑↓ pick ←→ sail ! hint * logbook ? help Ctrl-Q quit"),
+  )
+
+  screen = screen_after("", size: (columns, 24))
+  expect row_with(screen, "Asked").trim() == asked and screen.lines()[23].trim() == keys
+}
+
 // A line that doesn't fit ends in an ellipsis.
 test "nothing is cut off from the start of a coast to its win" {
   set_time_limit(120s)
@@ -327,6 +341,11 @@ test "the word list narrows as letters are typed" {
 test "Tab finishes a word that isn't dug" {
   expect screen_after("rive\t", coast: 3).contains("> rivet   Enter digs this channel.")
   expect screen_after("zz\t") == screen_after("zz")
+}
+
+test "Tab gives the first of the shortest words that go on from the draft" {
+  (keys, word) = each(("\t", "ace"), ("\t\r\t", "act"), ("\t\r\t\x1bcar\t", "card"))
+  expect screen_after(keys).contains("> {word} ")
 }
 
 test "keys don't reach the game while the help is open" {
@@ -444,6 +463,13 @@ test "the logbook lists the lessons, the current coast and those that are begun"
 
   expect screen_after(keys + down) == screen
   expect screen_after(keys + up + "\r") == screen_after("mild \x1b", coast: 30)
+}
+
+test "the logbook's heading counts one star, or several" {
+  one = "{right.repeat(3)}!!seal *"
+  expect screen_after(one).lines()[0].ends_with("Logbook: 1 star")
+  four = "{one}{up.repeat(3)}\rcar cat dog *"
+  expect screen_after(four).lines()[0].ends_with("Logbook: 4 stars")
 }
 
 test "a coast is begun by stars, a hint or a channel that's still dug" {
