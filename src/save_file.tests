@@ -504,6 +504,18 @@ test "wherever two saves in a row fail, the file is still this game's"
   expect voyage.decode(io.read("log")) == voyage_at(4)
 }
 
+test "leaving in the middle of a slow save keeps the move" with scenarios {
+  on_machine(() => {
+    game = start("--save log", "Coast 1:")
+    set_disk_fault(:slow(200ms))
+    game.type_text(right)
+    scenarios.wait(each(50ms, 250ms))
+    expect_saved(game, each(Exit.all))
+    set_disk_fault(:ok)
+    _ = start("--save log", "Coast 2:")
+  })
+}
+
 test "leaving writes a removed file again, with no move since" with scenarios {
   on_machine(() => {
     game = start("--save log", "Coast 1:")
