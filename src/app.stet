@@ -1,4 +1,5 @@
-// The state of the game, and what the player can do to it. It knows nothing about the screen.
+// The state of the game, and what the player can do to it. That includes which page is open and
+// where the map is looking, but not how they're drawn or which key does what.
 import ./atlas { CoastNumber }
 import ./attempt { Attempt, Refusal }
 import ./lexicon { Word }
@@ -6,6 +7,13 @@ import ./villages
 import ./voyage { Voyage }
 
 pub type Move = dig(Text) | fill_in(Text) | restart
+
+fn Move.word(self) -> Text {
+  match self {
+    :dig(word) | :fill_in(word) => word
+    :restart => ""
+  }
+}
 
 // A move that can be taken back, and the work as it was just before it.
 pub data Undo { move: Move, before: Attempt }
@@ -16,7 +24,7 @@ pub type Notice =
   | filled_in(Text)
   | refused(Text, Refusal)
   | took_back(Move)
-  | nothing_to_take_back(focus: Text)
+  | nothing_to_take_back
 
 // What the next key means. A player who is `warned` has just been told what a hint costs.
 pub type Mode = playing | warned | help | logbook(chosen: CoastNumber)
@@ -27,6 +35,8 @@ pub type App {
   // The letters that are typed and not yet entered.
   pub readonly draft: Text = "",
   pub readonly notice: Notice? = none,
+  // The word that's being typed, or was just entered or taken back. The map keeps it in sight.
+  pub readonly focus: Text = "",
   pub mode: Mode = :playing,
   // Whether the latest try at saving the voyage failed.
   pub is_unsaved: Bool = false,
@@ -155,17 +165,16 @@ pub spec fn App.is_paused_at(self, before: App) -> Bool {
 }
 
 pub fn App.set_draft(edit self, take draft: Text) {
+  @focus = draft
   @draft = draft
   @notice = none
 }
 
-// The word that's being typed, or was just entered or taken back. The map keeps its place in sight.
-pub fn App.focus(self) -> Text {
-  match @notice {
-    some(:dug(word) | :filled_in(word) | :refused(word, _)) => word
-    some(:took_back(:dig(word) | :fill_in(word)) | :nothing_to_take_back(word)) => word
-    some(:took_back(:restart)) | none => @draft
-  }
+// Clears the draft, and tells the player what became of the word `focus`.
+fn App.announce(edit self, take notice: Notice, take focus: Text) {
+  @draft = ""
+  @notice = notice
+  @focus = focus
 }
 
 // Anything but a letter is ignored.
@@ -222,7 +231,7 @@ pub spec fn App.has_entered(self, before: App) -> Bool {
       and @attempt.is_rated_since(before.attempt)
       and every word: Word { now.has(word) == (was.has(word) and word != gone) }
     :refused(_, _) => @attempt == before.attempt
-    :took_back(_) | :nothing_to_take_back(_) => false
+    :took_back(_) | :nothing_to_take_back => false
   }
 }
 
@@ -234,8 +243,7 @@ pub fn App.enter_draft(edit self) {
   if @draft.is_empty() { return }
   word = @draft
   notice = @toggle(word) catch refusal { Notice.refused(word, refusal) }
-  @set_draft("")
-  @notice = notice
+  @announce(notice, focus: word)
 }
 
 fn App.toggle(edit self, word: Str) -> Notice {
@@ -436,7 +444,7 @@ pub spec fn App.tracks_move_since(self, before: App) -> Bool {
 
 // Whether this is `before` with its latest move undone, and with the hints and stars that it had.
 pub spec fn App.has_taken_back(self, before: App) -> Bool {
-  undo = before.undo else return @notice is some(:nothing_to_take_back(_))
+  undo = before.undo else return @notice is some(:nothing_to_take_back)
     and identical(self, App { ..before, notice: @notice, mode: @mode })
 
   @number == before.number
@@ -454,10 +462,9 @@ pub fn App.take_back(edit self) {
 
   if @undo.take() is some(undo) {
     @attempt.rewind_to(undo.before)
-    @set_draft("")
-    @notice = :took_back(undo.move)
+    @announce(:took_back(undo.move), focus: undo.move.word())
   } else {
-    @notice = :nothing_to_take_back(@focus())
+    @notice = :nothing_to_take_back
   }
 }
 

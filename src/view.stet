@@ -253,7 +253,7 @@ fn river_map(game: App) {
     if frame.columns < picture.min_columns or frame.rows < picture.min_rows {
       frame.put(1, frame.rows / 2, "Enlarge the window to see the map.", bad)
     } else {
-      picture.draw(edit frame, game.attempt, game.draft, game.focus(), beat)
+      picture.draw(edit frame, game.attempt, game.draft, game.focus, beat)
     }
   })
 }
@@ -329,7 +329,7 @@ fn report(notice: Notice) -> Run {
     :took_back(:dig(word)) => Run { text: "Took back “{word}”.", style: faint }
     :took_back(:fill_in(word)) => Run { text: "Put back “{word}”.", style: faint }
     :took_back(:restart) => Run { text: "Took back the restart.", style: faint }
-    :nothing_to_take_back(_) => Run { text: "Nothing to take back.", style: bad }
+    :nothing_to_take_back => Run { text: "Nothing to take back.", style: bad }
   }
 }
 
