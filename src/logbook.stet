@@ -1,31 +1,5 @@
-// The page that lists the voyage's coasts, and its keys.
+// The page that lists the voyage's coasts.
 part of view
-
-// What each key has to do while the logbook is open.
-spec fn browses(event: tui.Event, chosen: CoastNumber, before: App, after: App) -> Bool {
-  match event {
-    :key(:enter, _) => after.has_gone_to(before, chosen) and after.mode is :playing
-    :key(:escape, _) | :key(:char('*'), :plain) =>
-      after.is_paused_at(before) and after.mode is :playing
-    :key(:up | :down, _) => after.is_paused_at(before) and after.mode is :logbook(_)
-    else => identical(after, before)
-  }
-}
-
-fn handle_logbook_key(edit game: App, chosen: CoastNumber, event: tui.Event) -> Bool {
-  match event {
-    :key(:enter, _) => {
-      game.go_to(chosen)
-      game.mode = :playing
-    }
-    :key(:escape, _) | :key(:char('*'), :plain) => game.mode = :playing
-    :key(:up, _) => game.mode = :logbook(game.logged_beside(chosen, :previous))
-    :key(:down, _) => game.mode = :logbook(game.logged_beside(chosen, :next))
-    else => return false
-  }
-
-  true
-}
 
 const logbook_keys: List<(Text, Text)> = [
   ("↑↓", "choose"),
