@@ -318,7 +318,7 @@ test "the word list is never cut off" {
 
 test "the help is whole in the smallest window" {
   screen = screen_after("?", size: (64, 16))
-  for row in help.rules.lines() { expect screen.contains(row) }
+  for row in help_text.lines() { expect screen.contains(row) }
   expect screen.contains("Ctrl-U  take back")
 }
 

@@ -1,8 +1,8 @@
 // The page that explains the game.
-import extra/term_ui as ui
+part of view
 
 // This just fills the smallest window that has room for the map.
-pub const rules = """
+const help_text = """
   Each word you type becomes a channel to the sea. Channels
   run together until their spellings differ, or one word ends.
     ╭─C──A─┬─R── car 1/4     Water divides equally at each
@@ -19,7 +19,8 @@ pub const rules = """
   !    show a word of one answer  Ctrl-R  restart this coast
   """
 
-// In a small window this covers the heading, so it repeats any `alert` from there.
-pub fn show(alert: Str) {
-  ui.dialog("help", "How to play (Esc closes this){alert}", width: :fixed(64), () => ui.text(rules))
+// In a small window this covers the heading, so it repeats any alert from there.
+fn help_page(game: App) {
+  title = "How to play (Esc closes this){save_alert(game)}"
+  ui.dialog("help", title, width: :fixed(64), () => ui.text(help_text))
 }
