@@ -1,4 +1,5 @@
 import random
+import ./tests/helpers/plain_flow { plain_denominator }
 
 fn denominators(words: [Word]) -> List<Int> { divide(words).map(share => share.denominator) }
 
@@ -15,17 +16,6 @@ test "a word that ends is a branch of the fork" {
 
 test "channels that have parted never meet again" {
   expect denominators(["bar", "bat", "cat"]) == [4, 4, 2]
-}
-
-// Counts the different continuations of each of the word's beginnings.
-fn plain_denominator(words: [Word], word: Word) -> Int {
-  var denominator = 1
-  for size in 0..=word.size {
-    sharing = words.filter(other => other.bytes.starts_with(word.bytes[..size]))
-    denominator *= Set.of(sharing.map(other => "{other}."[size])).size
-  }
-
-  denominator
 }
 
 test "shares match a plain model" (seed: u32) {

@@ -2,6 +2,7 @@
 import sockets { FakeSignals }
 import system { FakeDisk, FakeEnv, FakeLog, FakeStdin, FakeStdout }
 import unix { FakeTerminal }
+import ./tests/helpers/keyboard { ctrl_c, ctrl_q }
 
 with Env = FakeEnv { vars: Map.of_pairs([("HOME", "/here")]) },
   Fs, Disk, FileInfo, FileControl = FakeDisk.new(),
@@ -16,7 +17,7 @@ test "Ctrl-Q quits, and the terminal is put back" {
   run_as_written()
   Env.arguments = ["--no-save"]
   Stdin.after(1s, "car\rcat\rdog\r\r")
-  Stdin.after(2s, "\x11")
+  Stdin.after(2s, ctrl_q)
   expect main() == 0 and Terminal.mode is :normal
   expect Stdout.out.contains("Headwaters") and Stdout.out.contains("start with --coast 2")
 }
@@ -24,7 +25,7 @@ test "Ctrl-Q quits, and the terminal is put back" {
 test "quitting on the first coast doesn't say how to come back" {
   run_as_written()
   if each(false, true) { Env.arguments = ["--no-save"] }
-  Stdin.after(1s, "\x11")
+  Stdin.after(1s, ctrl_q)
   expect main() == 0 and not Stdout.out.contains("--coast")
 }
 
@@ -33,20 +34,20 @@ test "a voyage that wasn't saved is reported on standard error" {
   Env.arguments = ["--save", "my log"]
   Fs.files["my log"] = voyage.encode(App(1).voyage())
   Fs.free_bytes = 0
-  Stdin.after(1s, "car\r\x11")
+  Stdin.after(1s, "car\r{ctrl_q}")
   expect main() == 1 and not Stdout.out.contains("--coast")
   expect Log.lines == ["delta: this voyage wasn't saved to my log: the disk is full"]
 }
 
 test "Ctrl-C isn't a success" {
   run_as_written()
-  Stdin.after(1s, each("", "*", "!") + "\x03")
+  Stdin.after(1s, each("", "*", "!") + ctrl_c)
   expect main() == 130
 }
 
 test "Ctrl-Q quits from the logbook, the help or a warning" {
   run_as_written()
-  Stdin.after(1s, each("*", "?", "!") + "\x11")
+  Stdin.after(1s, each("*", "?", "!") + ctrl_q)
   expect main() == 0
 }
 
@@ -74,7 +75,7 @@ test "it says so if there's no terminal" {
 test "--coast chooses where to start" {
   run_as_written()
   Env.arguments = ["--coast", "5"]
-  Stdin.after(1s, "\x11")
+  Stdin.after(1s, ctrl_q)
   expect main() == 0 and Stdout.out.contains("The Staircase")
 }
 

@@ -10,11 +10,9 @@ import server/scenarios {
 }
 import ./main
 import ./atlas { CoastNumber }
+import ./tests/helpers/keyboard { ctrl_c, ctrl_q, ctrl_r, ctrl_u, left, right }
 
 const home_file = "/here/.delta-of-words"
-const left = "\x1b[D"
-const right = "\x1b[C"
-const undo = "\x15"
 const changed = "it was changed during play"
 const in_use = "it's in use by another game"
 
@@ -43,7 +41,7 @@ fn start(arguments: Str, expected: Str) -> HostProcess {
 
 // Returns what's left on the terminal.
 fn quit(game: HostProcess) -> Text {
-  game.type_text("\x11")
+  game.type_text(ctrl_q)
   expect game.wait_for_exit(1s) == 0
   screen_of(game).trim()
 }
@@ -59,8 +57,8 @@ table Exit     | code: Int {
 // Returns the exit code.
 fn leave_by(game: HostProcess, exit: Exit) -> Int? {
   match exit {
-    :ctrl_q => game.type_text("\x11")
-    :ctrl_c => game.type_text("\x03")
+    :ctrl_q => game.type_text(ctrl_q)
+    :ctrl_c => game.type_text(ctrl_c)
     :end_of_input => game.close_input()
     :sigterm => game.signal(:term)
     :hangup => game.signal(:hup)
@@ -159,7 +157,7 @@ test "a channel that was filled in still costs a star after quitting" with scena
 test "a hint outlasts a restart and quitting" with scenarios {
   on_machine(() => {
     first = start("--coast 4", "Coast 4:")
-    press(first, "!!\x12x", "> x")
+    press(first, "!!{ctrl_r}x", "> x")
     quit_or_kill(first)
     second = start("", "dig just: seal")
     press(second, "seal ", "! ★ as a hint was taken")
@@ -170,13 +168,13 @@ test "a hint outlasts a restart and quitting" with scenarios {
 test "taking back a move is saved at once, and the chance to do so isn't" with scenarios {
   on_machine(() => {
     first = start("", "Coast 1:")
-    press(first, "car cow {undo}", "Took back “cow”.")
+    press(first, "car cow {ctrl_u}", "Took back “cow”.")
     quit_or_kill(first)
     second = start("", "car   all")
     press(second, "cat ", "Dug “cat”")
     expect quit(second) == ""
     third = start("", "cat   1/2")
-    press(third, undo, "Nothing to take back.")
+    press(third, ctrl_u, "Nothing to take back.")
     press(third, "dog ", "Every village has its share! ★★★")
   })
 }
@@ -184,7 +182,7 @@ test "taking back a move is saved at once, and the chance to do so isn't" with s
 test "a filling in that was taken back costs no star after quitting" with scenarios {
   on_machine(() => {
     first = start("", "Coast 1:")
-    press(first, "car car {undo}", "Put back “car”.")
+    press(first, "car car {ctrl_u}", "Put back “car”.")
     quit_or_kill(first)
     press(start("", "car   all"), "cat dog ", "Every village has its share! ★★★")
   })
@@ -555,7 +553,7 @@ test "leaving says nothing if the file holds the voyage, even when no save can s
     if each(false, true) { set_disk_fault(each(:full, :error)) } else { set_mode("log", 0) }
 
     // Sailing there and back changes the order in which the coasts would be written.
-    press(game, "cow {undo}{left}{left}{right}{right}x", "> x")
+    press(game, "cow {ctrl_u}{left}{left}{right}{right}x", "> x")
     expect screen_of(game).contains("Not saved")
     expect_saved(game, :ctrl_q)
   })

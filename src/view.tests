@@ -1,11 +1,10 @@
 import random
 import ./voyage
-
-const up = "\x1b[A"
-const down = "\x1b[B"
-const right = "\x1b[C"
-const left = "\x1b[D"
-const undo = "\x15"
+import ./tests/helpers/keyboard {
+  backspace, ctrl_a, ctrl_h, ctrl_r, ctrl_u, delete, down, escape, left, page_down, pasted, right,
+  up,
+}
+import ./tests/helpers/plain_flow { plain_denominator }
 
 // Returns the game, and the text on the screen, after these keys are typed.
 fn play(keys: Str, coast: Int, size: (Int, Int)) -> (App, Text) {
@@ -39,25 +38,26 @@ test "a won coast is only left by Enter with nothing typed, and more digging und
 }
 
 test "the order of typing leaves no mark on the screen" {
-  expect screen_after("car cat dog \x1b") == screen_after("dog cat car \x1b")
-  expect screen_after("elk elk car cat dog \x1b") == screen_after("dog owl cat car owl \x1b")
-  expect screen_after("car dog \x1b") == screen_after("dog owl car owl \x1b")
+  expect screen_after("car cat dog {escape}") == screen_after("dog cat car {escape}")
+  expect screen_after("elk elk car cat dog {escape}")
+    == screen_after("dog owl cat car owl {escape}")
+  expect screen_after("car dog {escape}") == screen_after("dog owl car owl {escape}")
 }
 
 test "the draft takes letters in either case, and can be erased" {
-  expect screen_after("\x7fC4é-ax\x7ft").contains("> cat ")
-  expect not screen_after("cat\x1b").contains("> cat")
+  expect screen_after("{backspace}C4é-ax{backspace}t").contains("> cat ")
+  expect not screen_after("cat{escape}").contains("> cat")
 }
 
 test "Backspace may arrive as Ctrl-H, and Enter as a line feed" {
-  expect screen_after("catx\x08").contains("> cat ")
+  expect screen_after("catx{ctrl_h}").contains("> cat ")
   expect screen_after("car\ncat\ndog\n").contains("Every village has its share")
 }
 
 // Each key that terminals send in two ways.
 const encodings: List<(Text, Text)> = [
   ("\r", "\n"),
-  ("\x7f", "\x08"),
+  (backspace, ctrl_h),
   (up, "\x1bOA"),
   (down, "\x1bOB"),
   (right, "\x1bOC"),
@@ -70,11 +70,9 @@ test "a key does the same however the terminal sends it" {
   expect screen_after(before + other, coast: 3) == screen_after(before + usual, coast: 3)
 }
 
-fn pasted(text: Str) -> Text { "\x1b[200~{text}\x1b[201~" }
-
 test "pasted text is ignored, and the keys after it aren't" {
   before = each("", "ca", "car cat dog ", "?", "!", "*")
-  paste = pasted(each("t", "owl\r", "\r", "!", "\x12", right))
+  paste = pasted(each("t", "owl\r", "\r", "!", ctrl_r, right))
   expect screen_after(before + paste) == screen_after(before)
   expect screen_after(before + paste + "be") == screen_after(before + "be")
 }
@@ -104,8 +102,8 @@ test "the arrows pick a channel, and Enter fills it in" {
 }
 
 test "a coast is kept as it was left, until it's restarted" {
-  expect screen_after("cat {right}owl {left}") == screen_after("cat \x1b")
-  expect screen_after("cat dog \x12") == screen_after("")
+  expect screen_after("cat {right}owl {left}") == screen_after("cat {escape}")
+  expect screen_after("cat dog {ctrl_r}") == screen_after("")
 }
 
 test "there's no coast before the first, or after the largest number" {
@@ -116,28 +114,27 @@ test "there's no coast before the first, or after the largest number" {
 const warning = "Wins after a hint earn one star. Press ! again."
 
 test "the first ! on a coast only warns" {
-  warned = screen_after(each("!", "!s\x7f!", "{left}!!{right}!"), coast: 4, size: (64, 16))
+  warned = screen_after(each("!", "!s{backspace}!", "{left}!!{right}!"), coast: 4, size: (64, 16))
   expect warned.contains(warning) and not warned.contains("seal")
-  expect screen_after("!s\x7f!!", coast: 4).contains("dig just: seal")
+  expect screen_after("!s{backspace}!!", coast: 4).contains("dig just: seal")
 }
 
 test "any other key cancels the warning, and does its usual job" {
-  delete = "\x1b[3~"
   key = each(
     "s",
     "4",
     " ",
     "\r",
     "\t",
-    "\x7f",
-    "\x1b",
-    "\x12",
-    "\x01",
+    backspace,
+    escape,
+    ctrl_r,
+    ctrl_a,
     "?x",
     "**",
     up,
     right,
-    undo,
+    ctrl_u,
     delete,
   )
   expect screen_after("!" + key, coast: 4) == screen_after(key, coast: 4)
@@ -156,10 +153,10 @@ test "hints give an answer away a word at a time" {
 }
 
 test "a restart keeps the hints, and so does a visit to another coast" {
-  restarted = screen_after("!!owl !\x12", coast: 3)
+  restarted = screen_after("!!owl !{ctrl_r}", coast: 3)
   expect restarted.contains("dig just: rain rock ?") and restarted == screen_after("!!!", coast: 3)
-  expect screen_after("!!!\x12!", coast: 3).contains("dig just: rain rock sea")
-  expect screen_after("!!{right}!!\x12{left}", coast: 3) == screen_after("!!", coast: 3)
+  expect screen_after("!!!{ctrl_r}!", coast: 3).contains("dig just: rain rock sea")
+  expect screen_after("!!{right}!!{ctrl_r}{left}", coast: 3) == screen_after("!!", coast: 3)
 }
 
 fn row_with(screen: Str, text: Str) -> Text {
@@ -171,17 +168,6 @@ test "each mouth shows its share, and the village that it waters" {
   expect row_with(screen, "car   1/4").contains("has 1/4 ✓")
   expect row_with(screen, "cat   1/4").contains("has 1/4 ✓")
   expect row_with(screen, "dog   1/2").contains("has 1/2 ✓")
-}
-
-// Counts the different continuations of each of the word's beginnings.
-fn plain_denominator(words: [Text], word: Str) -> Int {
-  var denominator = 1
-  for size in 0..=word.size {
-    sharing = words.filter(other => other.starts_with(word.first_bytes(size)))
-    denominator *= Set.of(sharing.map(other => other.get(size))).size
-  }
-
-  denominator
 }
 
 // On coast 4, the old channels sea and set want a quarter and a half, and one more village a
@@ -225,7 +211,7 @@ test "a crowded map follows the chosen channel, and still shows every village" {
 
 test "a crowded map follows a word at every letter, and through a slip" {
   expect screen_after(crowd + each("z", "zo", "zoo", "zoom", "zon", "zonq")).contains("zoo   1/15")
-  expect screen_after(crowd + each("a", "an", "anq", "\x1b")).contains("ant   1/15")
+  expect screen_after(crowd + each("a", "an", "anq", escape)).contains("ant   1/15")
 }
 
 test "a crowded map stays put when a word is filled in, refused or leads nowhere" {
@@ -344,13 +330,13 @@ test "Tab finishes a word that isn't dug" {
 }
 
 test "Tab gives the first of the shortest words that go on from the draft" {
-  (keys, word) = each(("\t", "ace"), ("\t\r\t", "act"), ("\t\r\t\x1bcar\t", "card"))
+  (keys, word) = each(("\t", "ace"), ("\t\r\t", "act"), ("\t\r\t{escape}car\t", "card"))
   expect screen_after(keys).contains("> {word} ")
 }
 
 test "keys don't reach the game while the help is open" {
   expect screen_after("?").contains("restart this coast")
-  expect screen_after("cat?{right}\x12" + each("x", "\r", "\x1b")) == screen_after("cat")
+  expect screen_after("cat?{right}{ctrl_r}" + each("x", "\r", escape)) == screen_after("cat")
 }
 
 const moves: List<Text> = [
@@ -361,9 +347,9 @@ const moves: List<Text> = [
   "\t",
   "\t\r",
   "\r",
-  "\x7f",
-  "\x12",
-  undo,
+  backspace,
+  ctrl_r,
+  ctrl_u,
   "!",
   "?",
   up,
@@ -402,15 +388,15 @@ fn verdict(screen: Str) -> Text {
 
 test "previews, Tab and refused words cost no stars" {
   expect title_stars(screen_after("car cat dog")) == 0
-  screen = screen_after("owl\x1bzzz river red {up}\x1bru\t owl ", coast: 3)
+  screen = screen_after("owl{escape}zzz river red {up}{escape}ru\t owl ", coast: 3)
   expect verdict(screen) == "★★★" and title_stars(screen) == 3
 }
 
 test "filling in a channel costs a star, until the coast is restarted" {
   mended = "cow cow ant arm bee "
   expect verdict(screen_after(mended)) == "★★ as a channel was filled in."
-  expect title_stars(screen_after(mended + each("", "\x12"))) == 2
-  expect title_stars(screen_after(mended + "\x12zzz car cat dog ")) == 3
+  expect title_stars(screen_after(mended + each("", ctrl_r))) == 2
+  expect title_stars(screen_after(mended + "{ctrl_r}zzz car cat dog ")) == 3
 }
 
 test "a win by filling in earns two stars, and the title keeps the best" {
@@ -419,7 +405,7 @@ test "a win by filling in earns two stars, and the title keeps the best" {
 }
 
 test "a win after a hint earns one star, even after a restart" {
-  screen = screen_after("!!" + each("", "\x12", "owl owl ") + "seal ", coast: 4)
+  screen = screen_after("!!" + each("", ctrl_r, "owl owl ") + "seal ", coast: 4)
   expect verdict(screen) == "★ as a hint was taken." and title_stars(screen) == 1
 }
 
@@ -462,7 +448,7 @@ test "the logbook lists the lessons, the current coast and those that are begun"
   ]
 
   expect screen_after(keys + down) == screen
-  expect screen_after(keys + up + "\r") == screen_after("mild \x1b", coast: 30)
+  expect screen_after(keys + up + "\r") == screen_after("mild {escape}", coast: 30)
 }
 
 test "the logbook's heading counts one star, or several" {
@@ -475,7 +461,7 @@ test "the logbook's heading counts one star, or several" {
 test "a coast is begun by stars, a hint or a channel that's still dug" {
   (keys, standing) = each(
     ("car cat dog !!zoo ", "★★★ begun"),
-    ("car cat dog \x12", "★★★ begun"),
+    ("car cat dog {ctrl_r}", "★★★ begun"),
     ("!!", "begun"),
     ("cow ", "begun"),
     ("cow cow ", "new"),
@@ -498,14 +484,14 @@ test "the logbook scrolls to the choice, stops at the ends, and shows its advice
 
 test "other keys do nothing in the logbook, and closing it changes nothing" {
   before = each("sea ra", "sea zzz ")
-  stray = "x!!{right}\x12? \t\x7f\x1b[6~"
+  stray = "x!!{right}{ctrl_r}? \t{backspace}{page_down}"
   expect screen_after("{before}*{stray}", coast: 3) == screen_after("{before}*", coast: 3)
-  closed = "{before}*{stray}{down}" + each("\x1b", "*")
+  closed = "{before}*{stray}{down}" + each(escape, "*")
   expect screen_after(closed, coast: 3) == screen_after(before, coast: 3)
 }
 
 test "choosing the current coast only clears the draft" {
-  expect screen_after("sea ra*\r", coast: 3) == screen_after("sea \x1b", coast: 3)
+  expect screen_after("sea ra*\r", coast: 3) == screen_after("sea {escape}", coast: 3)
 }
 
 test "* does nothing while the help is open" { expect screen_after("?*") == screen_after("?") }
@@ -535,87 +521,88 @@ fn river_after(keys: Str, coast: Int = 1) -> Text {
 const no_move = "Nothing to take back."
 
 test "a dig that's taken back costs nothing" {
-  keys = "car cow {undo}"
+  keys = "car cow {ctrl_u}"
   screen = screen_after(keys)
   expect row_with(screen, "> ").contains("Took back “cow”.") and screen.contains("car   all")
   expect verdict(screen_after(keys + "cat dog ")) == "★★★"
 }
 
 test "a filling in or a restart that's taken back costs nothing" {
-  (slip, message) = each(("sea ", "Put back “sea”."), ("\x12\x12", "Took back the restart."))
-  keys = "sea rain {slip}{undo}"
+  (slip, message) =
+    each(("sea ", "Put back “sea”."), ("{ctrl_r}{ctrl_r}", "Took back the restart."))
+  keys = "sea rain {slip}{ctrl_u}"
   expect row_with(screen_after(keys, coast: 3), "> ").contains(message)
   expect river_after(keys, coast: 3) == "rain 1/4, river 1/4, sea 1/2"
   expect verdict(screen_after(keys + "rock ", coast: 3)) == "★★★"
 }
 
 test "only the latest move can be taken back, and only once" {
-  expect river_after("cow cow owl {undo}") == ""
-  keys = "cow cow owl {undo}ca{undo}"
+  expect river_after("cow cow owl {ctrl_u}") == ""
+  keys = "cow cow owl {ctrl_u}ca{ctrl_u}"
   expect row_with(screen_after(keys), "> ca ").contains(no_move) and river_after(keys) == ""
   expect verdict(screen_after(keys + "r cat dog ")) == "★★ as a channel was filled in."
 }
 
 test "a move can be taken back after a refusal, the help and the logbook" {
-  keys = "eel fen zzz ?{undo}\x1b*{undo}\x1b"
+  keys = "eel fen zzz ?{ctrl_u}{escape}*{ctrl_u}{escape}"
   expect river_after(keys, coast: 2) == "eel 1/2, fen 1/2"
-  (game, screen) = play("{keys}mu{undo}", 2, (80, 24))
+  (game, screen) = play("{keys}mu{ctrl_u}", 2, (80, 24))
   expect screen.contains("eel   all") and game.draft == ""
 }
 
 test "Ctrl-U does nothing in the help or the logbook, even if they're scrolled" {
   keys = each("", "car ca") + each("?", "*") + down.repeat(3)
   size = (64, each(10, 16))
-  then = each("", "\x1b")
-  expect screen_after(keys + undo + then, size: size) == screen_after(keys + then, size: size)
+  then = each("", escape)
+  expect screen_after(keys + ctrl_u + then, size: size) == screen_after(keys + then, size: size)
 }
 
 test "a key that makes no move and stays on the coast doesn't use up the chance" {
-  key = each(" ", "\r", "s\t", "\x7f", "\x1b", "!", "*\r", up, down, left, pasted(undo))
-  expect screen_after("car cow {key}{undo}") == screen_after("car cow {undo}")
+  key = each(" ", "\r", "s\t", backspace, escape, "!", "*\r", up, down, left, pasted(ctrl_u))
+  expect screen_after("car cow {key}{ctrl_u}") == screen_after("car cow {ctrl_u}")
 }
 
 test "entering an old channel isn't a move" {
-  expect screen_after("sea river {undo}", coast: 3) == screen_after("sea {undo}", coast: 3)
+  expect screen_after("sea river {ctrl_u}", coast: 3) == screen_after("sea {ctrl_u}", coast: 3)
 }
 
 test "going to another coast uses up the chance" {
-  away = "car " + each(right, "*{down}\r") + undo
+  away = "car " + each(right, "*{down}\r") + ctrl_u
   expect screen_after(away).contains(no_move) and river_after(away) == ""
-  back = screen_after(away + left + undo)
+  back = screen_after(away + left + ctrl_u)
   expect back.contains(no_move) and back.contains("car   all")
-  expect screen_after("car cat dog \r{left}{undo}").contains(no_move)
+  expect screen_after("car cat dog \r{left}{ctrl_u}").contains(no_move)
 }
 
 test "a restart is a move only if it has more than the draft to reset" {
-  expect screen_after(each("", "se", "!!") + "\x12{undo}", coast: 3).contains(no_move)
-  keys = "cow cow \x12ca\x12{undo}"
+  expect screen_after(each("", "se", "!!") + "{ctrl_r}{ctrl_u}", coast: 3).contains(no_move)
+  keys = "cow cow {ctrl_r}ca{ctrl_r}{ctrl_u}"
   expect screen_after(keys).contains("Took back the restart.")
   expect verdict(screen_after(keys + "car cat dog ")) == "★★ as a channel was filled in."
 }
 
 test "taking back a winning move undoes the win, and keeps its stars" {
   (keys, stars) = each(("car cat dog ", 3), ("ant bee car cat bee ", 2))
-  screen = screen_after(keys + undo)
+  screen = screen_after(keys + ctrl_u)
   expect not screen.contains("Every village") and title_stars(screen) == stars
 }
 
 test "a win that's brought back earns no more than it did" {
-  slip = each("zebra ", "dog ", "\x12", "\x12{undo}")
-  screen = screen_after("cow cow car cat dog {slip}{undo}", size: (64, 16))
+  slip = each("zebra ", "dog ", ctrl_r, "{ctrl_r}{ctrl_u}")
+  screen = screen_after("cow cow car cat dog {slip}{ctrl_u}", size: (64, 16))
   expect verdict(screen) == "★★ as a channel was filled in." and title_stars(screen) == 2
   expect screen.contains("Press Enter to sail on.")
 }
 
 test "a hint outlasts taking back the move before it" {
-  expect screen_after("cow !!{undo}\x1b") == screen_after("!!")
-  expect title_stars(screen_after("cow !!{undo}car cat dog ")) == 1
-  won_again = screen_after("car cat dog cow !!{undo}")
+  expect screen_after("cow !!{ctrl_u}{escape}") == screen_after("!!")
+  expect title_stars(screen_after("cow !!{ctrl_u}car cat dog ")) == 1
+  won_again = screen_after("car cat dog cow !!{ctrl_u}")
   expect verdict(won_again) == "★ as a hint was taken." and title_stars(won_again) == 3
 }
 
 test "a crowded map goes to a word that's taken back or put back, and stays there" {
-  keys = each("", "zoo ") + "a" + undo.repeat(each(1, 2))
+  keys = each("", "zoo ") + "a" + ctrl_u.repeat(each(1, 2))
   expect screen_after(crowd + keys, size: (64, 16)).contains("yak   1/")
 }
 
@@ -646,7 +633,21 @@ fn Ledger.enter(edit self, coast: Int, word: Str) {
 }
 
 test "stars follow a plain model, through any moves and any quitting" (choices: [u8; 60]) {
-  steps = ["car", "cat", "dog", "car", "cat", "dog", "eel", "!", "!", "\x12", undo, "sail", "quit"]
+  steps = [
+    "car",
+    "cat",
+    "dog",
+    "car",
+    "cat",
+    "dog",
+    "eel",
+    "!",
+    "!",
+    ctrl_r,
+    ctrl_u,
+    "sail",
+    "quit",
+  ]
   var game = App(1), ledgers = List.filled(2, Ledger { words: [] }), coast = 1, was_warned = false
   var before_move: Ledger? = none
   for choice in choices {
@@ -660,11 +661,11 @@ test "stars follow a plain model, through any moves and any quitting" (choices: 
     var keys: Text = step
     match step {
       "!" => {}
-      "\x12" => {
+      keyboard.ctrl_r => {
         if not ledger.words.is_empty() or ledger.has_filled_in { before_move = ledger }
         ledger = Ledger { ..ledger, words: [], has_filled_in: false }
       }
-      "\x15" => if before_move.take() is some(earlier) {
+      keyboard.ctrl_u => if before_move.take() is some(earlier) {
         ledger = Ledger { ..earlier, is_hinted: ledger.is_hinted, best: ledger.best }
       }
       "sail" => (keys, coast) = (if coast == 1 { "*{down}\r" } else { left }, 3 - coast)

@@ -8,6 +8,10 @@ import extra/tui
 import /src/app { App }
 import /src/voyage
 
+const ctrl_q = "\x11"
+const ctrl_r = "\x12"
+const ctrl_u = "\x15"
+
 // Plays the program's output on `screen`, which is a terminal emulator, until that shows `text`.
 fn wait_for(terminal: net.Conn, edit screen: tui.Pane, text: Str) {
   while not screen.frame(0).text().contains(text) {
@@ -31,7 +35,7 @@ fn play<E>(session: fn(net.Conn, edit tui.Pane) fails E) {
   terminal = Exec.stream(child, :input) else panic("it has no terminal")
   var screen = tui.Pane.new(80, 24, 0)
   session(terminal, edit screen)
-  terminal.add("\x11".bytes)
+  terminal.add(ctrl_q.bytes)
 
   // Read to the end, since it can't end while the terminal's buffer is full.
   while tasks.limit_waits(10s, () => terminal.next()) is not none {}
@@ -52,7 +56,7 @@ fn crowd_the_first_coast(terminal: net.Conn, edit screen: tui.Pane) {
   wait_for(terminal, edit screen, "zebra 1/6")
 
   // Ctrl-U has to reach the game, though a terminal usually takes it to erase the line.
-  terminal.add("\x12\x15".bytes)
+  terminal.add("{ctrl_r}{ctrl_u}".bytes)
   wait_for(terminal, edit screen, "Took back the restart.")
   terminal.add("zebra".bytes)
   wait_for(terminal, edit screen, "zebra 1/6")
@@ -94,7 +98,7 @@ fn main() {
     terminal.add("*abcdefghijklmnopqrst".bytes)
     wait_for(terminal, edit screen, "> abcdefghijklmnopqrst")
     lap(edit since, "typing 20 letters")
-    terminal.add("\x12\x15".bytes)
+    terminal.add("{ctrl_r}{ctrl_u}".bytes)
     wait_for(terminal, edit screen, "Took back the restart.")
     lap(edit since, "taking back a restart")
     io.remove("logbook")
