@@ -39,13 +39,6 @@ fn start(arguments: Str, expected: Str) -> HostProcess {
   game
 }
 
-// Returns what's left on the terminal.
-fn quit(game: HostProcess) -> Text {
-  game.type_text(ctrl_q)
-  expect game.wait_for_exit(1s) == 0
-  screen_of(game).trim()
-}
-
 table Exit     | code: Int {
   ctrl_q       | 0
   ctrl_c       | 130
@@ -67,12 +60,14 @@ fn leave_by(game: HostProcess, exit: Exit) -> Int? {
   game.wait_for_exit(1s)
 }
 
-fn expect_saved(game: HostProcess, exit: Exit) {
+// Leaves the game, and expects it to have nothing to say.
+fn quit(game: HostProcess, exit: Exit = :ctrl_q) {
   expect leave_by(game, exit) == exit.code
   expect screen_of(game).trim() == ""
 }
 
-fn expect_unsaved(game: HostProcess, exit: Exit, file: Str, reason: Str) {
+// Leaves the game, and expects it to say that the voyage wasn't saved.
+fn quit_unsaved(game: HostProcess, exit: Exit, file: Str, reason: Str) {
   code = leave_by(game, exit)
   expect screen_of(game).trim() == "delta: this voyage wasn't saved to {file}: {reason}"
   expect code == if exit is :ctrl_q { 1 } else { exit.code }
@@ -83,7 +78,7 @@ fn quit_or_kill(game: HostProcess) {
     game.signal(:kill)
     expect game.wait_for_exit(1s) is not none
   } else {
-    expect quit(game) == ""
+    quit(game)
   }
 }
 
@@ -172,7 +167,7 @@ test "taking back a move is saved at once, and the chance to do so isn't" with s
     quit_or_kill(first)
     second = start("", "car   all")
     press(second, "cat ", "Dug “cat”")
-    expect quit(second) == ""
+    quit(second)
     third = start("", "cat   1/2")
     press(third, ctrl_u, "Nothing to take back.")
     press(third, "dog ", "Every village has its share! ★★★")
@@ -192,7 +187,7 @@ test "--coast moves the voyage there, with all of its work" with scenarios {
   on_machine(() => {
     first = start("", "Coast 1:")
     press(first, "car cat dog ", "★★★")
-    _ = quit(first)
+    quit(first)
     quit_or_kill(start("--coast 30", "Coast 30:"))
     press(start("", "Coast 30:"), "*", "Logbook: 3 stars")
   })
@@ -209,7 +204,8 @@ test "--no-save reads and writes nothing" with scenarios {
     before = read_file_bytes(home_file)
     game = start("--no-save", "Coast 1:")
     press(game, "car cat dog \r", "Coast 2:")
-    expect quit(game) == "To come back to this coast, start with --coast 2"
+    expect leave_by(game, :ctrl_q) == 0
+    expect screen_of(game).trim() == "To come back to this coast, start with --coast 2"
     expect read_file_bytes(home_file) == before
   })
 }
@@ -227,11 +223,13 @@ test "a new logbook is private, and a save keeps the file's mode" with scenarios
   on_machine(() => {
     first = start("--save log", "Coast 1:")
     press(first, "car ", "Dug “car”")
-    expect quit(first) == "" and mode_of("log") == 0o600
+    quit(first)
+    expect mode_of("log") == 0o600
     set_mode("log", 0o644)
     second = start("--save log", "car   all")
     press(second, "cat ", "Dug “cat”")
-    expect quit(second) == "" and mode_of("log") == 0o644
+    quit(second)
+    expect mode_of("log") == 0o644
   })
 }
 
@@ -241,7 +239,7 @@ test "a link to a missing file stays, and the logbook is made at its target" wit
     make_link("target", at: "folder/log")
     game = start("--save folder/log", "Coast 1:")
     press(game, "car ", "Dug “car”")
-    expect quit(game) == ""
+    quit(game)
     expect target_of("folder/log") == "target".bytes and names_in("folder") == ["log", "target"]
     _ = start("--save folder/target", "car   all")
   })
@@ -282,7 +280,7 @@ test "with a right checksum, only a word that no game could write counts as dama
   on_machine(() => {
     game = start("--save log", "Coast 1:")
     press(game, "car cat dog {right.repeat(3)}seal ", "Dug “seal”")
-    expect quit(game) == ""
+    quit(game)
     (word, forgery, reason) = each(
       ("dog", "DOG", "the logbook is damaged"),
       ("dog", "dxg", "it doesn't fit this game's words and coasts"),
@@ -310,7 +308,7 @@ test "a running game keeps others out of its file, by any name" with scenarios {
 
 test "of several games that start and save at once, only one plays" with scenarios {
   on_machine(() => {
-    if each(false, true) { _ = quit(start("", "Coast 1:")) }
+    if each(false, true) { quit(start("", "Coast 1:")) }
     games = simulate(only: [], () => {
       started = List.filled_by(3, at => start_command("--coast {at + 2}", has_terminal: true))
 
@@ -349,9 +347,9 @@ test "leaving tries a failed save again, or else says why it failed" with scenar
     exit = each(Exit.all)
     if recovers {
       set_disk_fault(:ok)
-      expect_saved(game, exit)
+      quit(game, exit)
     } else {
-      expect_unsaved(game, exit, home_file, "the disk is full")
+      quit_unsaved(game, exit, home_file, "the disk is full")
       set_disk_fault(:ok)
     }
 
@@ -366,9 +364,10 @@ test "a game whose file was removed doesn't save over another running game's" wi
     second = start("--save log --coast 2", "Coast 2:")
     before = read_file_bytes("log")
     press(first, "car ", "Not saved")
-    expect read_file_bytes("log") == before and quit(second) == ""
+    expect read_file_bytes("log") == before
+    quit(second)
     remove_file("log")
-    expect quit(first) == ""
+    quit(first)
     _ = start("--save log", "car   all")
   })
 }
@@ -411,11 +410,11 @@ test "a backup that's restored during play isn't saved over" with scenarios {
   on_machine(() => {
     earlier = start("--save backup", "Coast 1:")
     press(earlier, "car cat dog {right}{right}{right}seal ", "Dug “seal”")
-    _ = quit(earlier)
+    quit(earlier)
     game = start("--save log", "Coast 1:")
     overwrite_log(contents_of("backup"), is_in_place: each(true, false))
     press(game, right, "Coast 2: Three Ways   Not saved")
-    expect_unsaved(game, :ctrl_q, "log", changed)
+    quit_unsaved(game, :ctrl_q, "log", changed)
     expect contents_of("log") == contents_of("backup")
     press(start("--save log", "Coast 4:"), "*", "Logbook: 6 stars")
   })
@@ -431,7 +430,8 @@ test "saving goes on once an exact copy is put back" with scenarios {
     expect contents_of("log") == "hello".bytes
     overwrite_log(kept, is_in_place: false)
     press(game, "dog ", "Dug “dog”")
-    expect not screen_of(game).contains("Not saved") and quit(game) == ""
+    expect not screen_of(game).contains("Not saved")
+    quit(game)
     _ = start("--save log", "Every village has its share! ★★★")
   })
 }
@@ -451,6 +451,9 @@ test "any key saves again once a changed file is removed" with scenarios {
   })
 }
 
+// When the second game quits: around the first one's move, or only after that game has quit.
+type Timing = before_the_move | after_the_move | last
+
 test "the stars that a second game won aren't saved over" with scenarios {
   on_machine(() => {
     first = start("--save log", "Coast 1:")
@@ -463,12 +466,12 @@ test "the stars that a second game won aren't saved over" with scenarios {
     second = start("--save log", "Coast 1:")
     press(second, "car cat dog ", "★★★")
     won = contents_of("log")
-    second_quits = each(0..3)
-    if second_quits == 0 { expect quit(second) == "" }
+    second_quits = each(Timing.all)
+    if second_quits is :before_the_move { quit(second) }
     press(first, "cow ", "Not saved")
-    if second_quits == 1 { expect quit(second) == "" }
-    expect_unsaved(first, :ctrl_q, "log", if second_quits == 2 { in_use } else { changed })
-    if second_quits == 2 { expect quit(second) == "" }
+    if second_quits is :after_the_move { quit(second) }
+    quit_unsaved(first, :ctrl_q, "log", if second_quits is :last { in_use } else { changed })
+    if second_quits is :last { quit(second) }
     expect contents_of("log") == won
     _ = start("--save log", "Every village has its share! ★★★")
   })
@@ -508,7 +511,7 @@ test "leaving in the middle of a slow save keeps the move" with scenarios {
     set_disk_fault(:slow(200ms))
     game.type_text(right)
     scenarios.wait(each(50ms, 250ms))
-    expect_saved(game, each(Exit.all))
+    quit(game, each(Exit.all))
     set_disk_fault(:ok)
     _ = start("--save log", "Coast 2:")
   })
@@ -519,7 +522,7 @@ test "leaving writes a removed file again, with no move since" with scenarios {
     game = start("--save log", "Coast 1:")
     press(game, "car cat dog ", "★★★")
     remove_file("log")
-    expect_saved(game, each(Exit.all))
+    quit(game, each(Exit.all))
     _ = start("--save log", "Every village has its share! ★★★")
   })
 }
@@ -530,7 +533,7 @@ test "leaving says that the file was changed, with no move since" with scenarios
     press(game, "car cat dog ", "★★★")
     overwrite_log("hello", is_in_place: each(true, false))
     set_mode("log", each(0o600, 0o400))
-    expect_unsaved(game, :ctrl_q, "log", changed)
+    quit_unsaved(game, :ctrl_q, "log", changed)
     expect contents_of("log") == "hello".bytes
   })
 }
@@ -541,7 +544,7 @@ test "leaving says that a win wasn't saved, if the folder was moved away" with s
     game = start("--save folder/log", "Coast 1:")
     rename("folder", "away")
     press(game, "car cat dog ", "★★★")
-    expect_unsaved(game, each(Exit.all), "folder/log", "no such file or folder")
+    quit_unsaved(game, each(Exit.all), "folder/log", "no such file or folder")
   })
 }
 
@@ -555,7 +558,7 @@ test "leaving says nothing if the file holds the voyage, even when no save can s
     // Sailing there and back changes the order in which the coasts would be written.
     press(game, "cow {ctrl_u}{left}{left}{right}{right}x", "> x")
     expect screen_of(game).contains("Not saved")
-    expect_saved(game, :ctrl_q)
+    quit(game)
   })
 }
 
@@ -590,10 +593,10 @@ test "a link that's removed or replaced during play counts as the file" with sce
     coast = each(1, 2)
     if coast == 2 { press(game, right, "Coast 2:") }
     if is_removed {
-      expect_saved(game, :ctrl_q)
+      quit(game)
       expect read_file_bytes("log") == voyage.encode(voyage_at(coast))
     } else {
-      expect_unsaved(game, :ctrl_q, "log", changed)
+      quit_unsaved(game, :ctrl_q, "log", changed)
       expect contents_of("log") == "hello".bytes
     }
   })
@@ -604,11 +607,11 @@ test "a logbook in a read-only folder is refused" with scenarios {
     make_folder("folder")
     first = start("--save folder/log", "Coast 1:")
     press(first, "car ", "Dug “car”")
-    _ = quit(first)
+    quit(first)
     set_mode("folder", 0o555)
     expect_refused("folder/log", "access is denied")
     set_mode("folder", 0o755)
-    expect quit(start("--save folder/log", "car   all")) == ""
+    quit(start("--save folder/log", "car   all"))
     expect names_in("folder") == ["log"]
   })
 }
@@ -640,7 +643,7 @@ test "whatever the modes, a game starts just if a running one could have saved" 
 
 test "a full or failing disk doesn't keep a voyage from resuming" with scenarios {
   on_machine(() => {
-    _ = quit(start("--coast 2", "Coast 2:"))
+    quit(start("--coast 2", "Coast 2:"))
     set_disk_fault(each(:full, :error))
     press(start("", "Coast 2:"), "eel ", "Not saved")
   })
@@ -708,9 +711,9 @@ fn Model.leave(edit self, seat: Seat, exit: Exit, is_disk_full: Bool) {
   if @file != :logbook(game.coast) { @save(seat, is_disk_full) }
   set_disk_fault(if is_disk_full { :full } else { :ok }, optional: true)
   if @file == :logbook(game.coast) {
-    expect_saved(game.process, exit)
+    quit(game.process, exit)
   } else {
-    expect_unsaved(game.process, exit, "log", @obstacle(seat) else "the disk is full")
+    quit_unsaved(game.process, exit, "log", @obstacle(seat) else "the disk is full")
   }
 
   set_disk_fault(:ok)

@@ -6,19 +6,26 @@ import ./tests/helpers/keyboard {
 }
 import ./tests/helpers/plain_flow { plain_denominator }
 
-// Returns the game, and the text on the screen, after these keys are typed.
-fn play(keys: Str, coast: Int, size: (Int, Int)) -> (App, Text) {
-  var game = App(coast), session = ui.Session.new(size)
-  session.send_keys(keys, uses_alt: false)
-  frame = session.render((edit provider) => with ui.View = edit provider {
-    show(edit game, _ => {})
-  })
+fn do_nothing(edit _game: App) {}
 
-  (game, frame.text())
+// Types the keys into the game, and returns the text on the screen.
+fn play(
+  edit game: App,
+  keys: Str,
+  size: (Int, Int) = (80, 24),
+  after_key: fn(edit App) = do_nothing,
+) -> Text {
+  var session = ui.Session.new(size)
+  session.send_keys(keys, uses_alt: false)
+  frame =
+    session.render((edit provider) => with ui.View = edit provider { show(edit game, after_key) })
+
+  frame.text()
 }
 
 fn screen_after(keys: Str, coast: Int = 1, size: (Int, Int) = (80, 24)) -> Text {
-  play(keys, coast, size).1
+  var game = App(coast)
+  play(edit game, keys, size)
 }
 
 test "the first coast is won by car, cat and dog, and Enter then sails on" {
@@ -240,10 +247,10 @@ test "a village doesn't seem to live on another's channel" {
 
 test "a village stands at its channel, or points the way to it" (seed: u32) {
   var rng = random.new(seed)
-  number = rng.between(1, 30)
-  words = rng.sample(App(number).attempt.coast.answer.words, rng.between(5, 9))
+  var game = App(rng.between(1, 30))
+  words = rng.sample(game.attempt.coast.answer.words, rng.between(5, 9))
   extra = rng.sample(lexicon.listed, rng.below(3))  // The last is only planned.
-  (game, screen) = play("{words.join(" ")} {extra.join(" ")}", number, (80, rng.between(16, 24)))
+  screen = play(edit game, "{words.join(" ")} {extra.join(" ")}", (80, rng.between(16, 24)))
 
   (coast, dug) = (game.attempt.coast, game.attempt.dug)
   in_sight = dug.words.filter(word => screen.contains("{word.pad_end(5)} 1/"))
@@ -360,13 +367,8 @@ const moves: List<Text> = [
 ]
 
 test "whatever is pressed, the old channels stay and every village is shown" (choices: [u8; 24]) {
-  var game = App(8), session = ui.Session.new((80, 24))
-  for choice in choices { session.send_keys(moves[choice % moves.size]) }
-  frame = session.render((edit provider) => with ui.View = edit provider {
-    show(edit game, _ => {})
-  })
-
-  screen = frame.text()
+  var game = App(8)
+  screen = play(edit game, choices.map(choice => moves[choice % moves.size]).join(""))
   coast = game.attempt.coast
   expect coast.start().words.all(word => game.attempt.dug.has(word))
   if game.mode is :playing | :warned {
@@ -503,18 +505,17 @@ test "the logbook's key is named, and its longest row fits" {
 }
 
 test "every page has room to say that the voyage isn't saved" {
-  var game = App(each(1, 30, Int.max_value())), session = ui.Session.new((64, 16))
-  session.send_keys(game.attempt.coast.answer.words.join(" ") + each(" ", " *", " ?"))
-  frame = session.render((edit provider) => with ui.View = edit provider {
-    show(edit game, (edit current) => { current.is_unsaved = true })
-  })
-
-  expect frame.text().contains("Not saved") and not frame.text().contains("…")
+  var game = App(each(1, 30, Int.max_value()))
+  keys = game.attempt.coast.answer.words.join(" ") + each(" ", " *", " ?")
+  screen = play(edit game, keys, (64, 16), (edit current) => { current.is_unsaved = true })
+  expect screen.contains("Not saved") and not screen.contains("…")
 }
 
 // Each channel and its share after these keys, as in "car 1/2, dog 1/2".
 fn river_after(keys: Str, coast: Int = 1) -> Text {
-  dug = play(keys, coast, (80, 24)).0.attempt.dug
+  var game = App(coast)
+  _ = play(edit game, keys)
+  dug = game.attempt.dug
   List.filled_by(dug.words.size, at => "{dug.words[at]} {dug.shares[at]}").join(", ")
 }
 
@@ -546,7 +547,8 @@ test "only the latest move can be taken back, and only once" {
 test "a move can be taken back after a refusal, the help and the logbook" {
   keys = "eel fen zzz ?{ctrl_u}{escape}*{ctrl_u}{escape}"
   expect river_after(keys, coast: 2) == "eel 1/2, fen 1/2"
-  (game, screen) = play("{keys}mu{ctrl_u}", 2, (80, 24))
+  var game = App(2)
+  screen = play(edit game, "{keys}mu{ctrl_u}")
   expect screen.contains("eel   all") and game.draft == ""
 }
 
@@ -680,12 +682,7 @@ test "stars follow a plain model, through any moves and any quitting" (choices: 
       }
     }
 
-    var session = ui.Session.new((20, 6))
-    session.send_keys(keys)
-    _ = session.render((edit provider) => with ui.View = edit provider {
-      show(edit game, _ => {})
-    })
-
+    _ = play(edit game, keys, (20, 6))
     for at, expected in ledgers {
       work = game.attempt_at(at + 1)
       expect work.stars == expected.best and work.hints.is_empty() != expected.is_hinted
