@@ -2,7 +2,7 @@
 part of view
 
 // This just fills the smallest window that has room for the map.
-const help_text = """
+pub const help_text = """
   Each word you type becomes a channel to the sea. Channels
   run together until their spellings differ, or one word ends.
     ╭─C──A─┬─R── car 1/4     Water divides equally at each
