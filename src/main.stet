@@ -60,9 +60,9 @@ fn play_and_save(path: Path, coast: CoastNumber?) -> u8 {
   }
 
   if coast is some(number) { game.go_to(number) }
-  with Shelf = FileShelf { file } {
+  with Shelf = FileShelf { path, file } {
     (ending, signal) = run_on_screen(edit game, (edit current) => autosave(edit current))
-    is_saved = save_on_leaving(borrow_file(), game)
+    is_saved = save_on_leaving(Shelf.lend(), game)
     end_by(signal)
     if ending is :quit and not is_saved { 1 } else { exit_code(ending) }
   }
@@ -113,21 +113,20 @@ fn embark(edit file: SaveFile) -> App {
 }
 
 // The view runs in a task of its own, so it shares the file with main. A shared type's method can't
-// wait for the disk, so the file is lent out for each save. Only then is the shelf empty.
-shared type FileShelf { file: SaveFile? }
+// wait for the disk, so the file is lent out for each save, and `file` is none only while it's out.
+shared type FileShelf { path: Path, file: SaveFile? }
 
-fn FileShelf.lend(edit self) -> SaveFile? { @file.take() }
+// A save that panics never puts the file back, and play goes on. A new SaveFile takes no bytes for
+// its own, so it saves over nothing, and the player is told that the voyage isn't saved.
+fn FileShelf.lend(edit self) -> SaveFile { @file.take() else SaveFile(@path) }
+
 fn FileShelf.put_back(edit self, take file: SaveFile) { @file = file }
 
 shared port Shelf = FileShelf { lend, put_back }
 
-fn borrow_file() -> SaveFile {
-  Shelf.lend() else panic("each save ends before the next begins")
-}
-
 // If the save fails, play goes on, with a warning on the screen.
 fn autosave(edit game: App) {
-  var file = borrow_file()
+  var file = Shelf.lend()
   game.is_unsaved = false
   file.save(game.voyage()) catch _ { game.is_unsaved = true }
   Shelf.put_back(file)

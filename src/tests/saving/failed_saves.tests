@@ -6,7 +6,7 @@ import /src/save_file { SaveFile }
 import /src/voyage
 import /src/tests/helpers/disk { voyage_at }
 import /src/tests/helpers/machine {
-  expect_refused, in_use, on_machine, press, quit_or_kill, screen_of, start,
+  expect_refused, in_use, leave_by, quit, on_machine, press, quit_or_kill, screen_of, start,
 }
 
 test "play goes on when a save fails, with a warning until one succeeds" with scenarios {
@@ -61,4 +61,22 @@ test "wherever two saves in a row fail, the file is still this game's"
   Fs.failing_calls = []
   file.save(voyage_at(4))
   expect voyage.decode(io.read("log")) == voyage_at(4)
+}
+
+test "after a panic in a save, no move is lost in silence" with scenarios {
+  on_machine(() => {
+    game = simulate(replay: "task_panic(FileControl.check_write_access_in, 2)", () => {
+      started = start("--save log", "Coast 1:")
+      press(started, "car", "> car")
+      started.type_text(" ")
+      scenarios.wait(1s)
+      started
+    })
+
+    press(game, " ", "Dug “car”")
+    expect screen_of(game).contains("Not saved")
+    expect leave_by(game, :ctrl_q) == 1
+    expect screen_of(game).contains("delta: this voyage wasn't saved to log: ")
+    quit(start("--save log", "Coast 1:"))
+  })
 }
